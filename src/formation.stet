@@ -15,24 +15,21 @@ pub fn row_of(place: Size) -> Size { (place + 1) / 2 }
 // `flare` is how much farther out each row flies than the one ahead of it.
 pub table Spread | flare: Size {
   tight          | 0
-  narrow         | 25
-  medium         | 50
+  narrow         | 50
   open           | 75
   wide           | 100
 }
 
 pub table Spread.wider(self) -> Spread {
   :tight  => :narrow
-  :narrow => :medium
-  :medium => :open
+  :narrow => :open
   else    => :wide
 }
 
 pub table Spread.narrower(self) -> Spread {
-  :wide   => :open
-  :open   => :medium
-  :medium => :narrow
-  else    => :tight
+  :wide => :open
+  :open => :narrow
+  else  => :tight
 }
 
 // A turn reaches each row this many ticks after the row ahead, so it ripples down the wings.

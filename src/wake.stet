@@ -1,0 +1,50 @@
+// What it costs a cap to fly where it is. Nothing here knows which place a cap was assigned.
+import ./sky { Position, cell, row_gap }
+
+// The strength that a cap spends in one tick with nobody ahead of it.
+pub const full_effort = 100
+
+// What a neighbor saves a cap that's one row behind it, right on its wake.
+const best_lift = 50
+
+// A cap that's this far outside a wake gets nothing from it.
+const wake_fringe = 120
+
+// Keeps some lift at the very middle of a wake, straight behind the neighbor.
+const slipstream = 20
+
+// Each cap trails a wake like a boat's, which spreads by a cell for each row of the formation, as
+// the widest V does. The lift is strongest along its two edges, and fades with distance.
+fn lift(position: Position, neighbor: Position) -> Int {
+  claim result >= 0
+
+  behind = position.setback - neighbor.setback
+  if behind <= 0 { return 0 }
+
+  peak = if behind <= row_gap { best_lift * behind / row_gap } else { best_lift * row_gap / behind }
+  edge = behind * cell / row_gap
+  aside = (position.altitude - neighbor.altitude).abs()
+  if aside <= edge { return peak * (aside + slipstream) / (edge + slipstream) }
+
+  peak * max(edge + wake_fringe - aside, 0) / wake_fringe
+}
+
+spec fn is_just_behind(position: Position, neighbor: Position) -> Bool {
+  3 * cell <= position.setback - neighbor.setback <= 5 * cell
+    and (position.altitude - neighbor.altitude).abs() <= cell + cell / 2
+}
+
+// The strength that a cap at this position spends in one tick of calm air. It's negative where
+// enough wakes meet, and the cap rests. `flock` may include the cap itself.
+pub fn effort(position: Position, flock: [Position]) -> Int {
+  // Company never makes flying harder.
+  claim result <= full_effort
+
+  // A cap with nobody ahead of it breaks the wind.
+  claim if flock.all(other => other.setback >= position.setback) { result == full_effort }
+
+  // Flying just behind a neighbor saves strength.
+  claim if flock.any(other => is_just_behind(position, other)) { result < full_effort }
+
+  full_effort - flock.sum(other => lift(position, other))
+}
