@@ -1,0 +1,96 @@
+// Who has which place in the formation, and how places are traded.
+import ./cap { Cap, Strength, rough_spell }
+import ./class { Graduate, class_size }
+import ./formation { Formation, row_of }
+
+// A cap's place in the formation is its index in `flying`, so a place can't hold two.
+pub type Flock { pub readonly flying: List<Cap> }
+  claim @flying.size <= class_size
+  // However places are traded, no cap is lost or has two of them.
+  claim every graduate: Graduate { @flying.count(cap => cap.graduate == graduate) == 1 }
+
+// The class takes off in alphabetical order.
+pub fn Flock.new(shape: Formation, strengths: [Strength; class_size]) -> Flock {
+  flying = List.filled_by(class_size, place => Cap {
+    graduate: Graduate.all[place],
+    strength: strengths[place],
+    position: shape.station(place),
+  })
+
+  Flock { flying }
+}
+
+pub fn Flock.place_of(self, graduate: Graduate) -> Size? {
+  @flying.find_where(cap => cap.graduate == graduate)
+}
+
+pub fn Flock.is_at_back(self, place: Size) -> Bool {
+  require place < @flying.size
+
+  row_of(place) == row_of(@flying.size - 1)
+}
+
+// The place of the weakest cap that isn't at the back already.
+pub fn Flock.most_tired(self) -> Size? {
+  ahead = @flying[..max(2 * row_of(max(@flying.size - 1, 0)) - 1, 0)]
+  ahead.find_min_by(cap => cap.strength)
+}
+
+// This is the only way that a cap changes places, so none can do it without the rough air.
+fn trade(edit flying: List<Cap>, one: Size, other: Size) {
+  flying.swap(one, other)
+  flying[one].rough_ticks = rough_spell
+  flying[other].rough_ticks = rough_spell
+}
+
+// The place of the cap that takes over from the leader. The upper wing wins a tie.
+fn successor(flying: [Cap]) -> Size {
+  if flying.size > 2 and flying[2].strength > flying[1].strength { 2 } else { 1 }
+}
+
+// Whether this graduate was in the row behind the leader, and no cap in that row was stronger.
+spec fn is_rightful_leader(graduate: Graduate, before: [Cap]) -> Bool {
+  any next in 1..min(3, before.size) {
+    before[next].graduate == graduate
+      and every rival in 1..min(3, before.size) { before[rival].strength <= before[next].strength }
+  }
+}
+
+// Sends the cap in this place to the last row, and moves the rest of its wing up. A cap that's
+// there already stays put.
+pub fn Flock.call_back(edit self, place: Size) {
+  require place < @flying.size
+
+  // When the leader drops back, the strongest cap in the next row takes over.
+  claim if place == 0 and @flying.size > 1 { is_rightful_leader(@flying[0].graduate, old @flying) }
+
+  // The cap that was called ends up in the last row.
+  claim any now in 0..@flying.size {
+    @flying[now].graduate == (old @flying)[place].graduate and @is_at_back(now)
+  }
+
+  // Every cap that has a new place is in rough air.
+  claim @flying.size == (old @flying).size
+  claim every now in 0..@flying.size {
+    @flying[now] == (old @flying)[now] or @flying[now].rough_ticks > 0
+  }
+
+  if @is_at_back(place) { return }
+
+  var at = place
+  if at == 0 {
+    at = successor(@flying)
+    trade(edit @flying, 0, at)
+  }
+
+  while at + 2 < @flying.size {
+    invariant @flying[at].graduate == (old @flying)[place].graduate
+
+    trade(edit @flying, at, at + 2)
+    at += 2
+  }
+
+  // If the other wing is longer, the last row is over there.
+  last = @flying.size - 1
+  if row_of(at) < row_of(last) { trade(edit @flying, at, last) }
+}
