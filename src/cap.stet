@@ -1,11 +1,22 @@
 // One cap in the air.
 import ./class { Graduate }
-import ./sky { Position }
+import ./formation { Formation, Place }
+import ./route { Air, Route }
+import ./sky { Position, cell }
+import ./wake
 
 pub const full_strength = 30_000
 
 // How many ticks a cap spends in rough air after it changes places.
-pub const rough_spell = 12
+pub const rough_spell = 16
+
+// The extra strength that it spends in each of them.
+pub const rough_toll = 40
+
+// How far a cap can move within the formation in one tick.
+const drop_back_rate = 125
+const catch_up_rate = 50
+const sidestep_rate = 80
 
 pub type Strength = Int where 0 <= it <= full_strength
 type RoughTicks = Int where 0 <= it <= rough_spell
@@ -15,4 +26,43 @@ pub data Cap {
   strength: Strength,
   position: Position,
   rough_ticks: RoughTicks = 0,
+  // The strength that it spent in the last tick. It's negative if the cap was resting.
+  effort: Int = 0,
+}
+
+// The column of the route that it's over, when the point of the formation is at `distance`.
+pub fn Cap.column(self, distance: Int) -> Int { distance - sky.nearest_cell(@position.setback) }
+
+pub fn Cap.level(self) -> Int { sky.nearest_cell(@position.altitude) }
+
+pub fn Cap.air(self, route: Route, distance: Int) -> Air {
+  route.air_at(@column(distance), @level())
+}
+
+// Flies toward this place in the formation, unless a gust has other ideas.
+pub fn Cap.drift(edit self, shape: Formation, place: Place, gust: Int) {
+  station = shape.station(place)
+
+  // With far to go, it slips back between the wings and not through its classmates.
+  is_far = station.setback - @position.setback > 2 * sky.row_gap
+  altitude = if is_far { shape.center(@position.setback) } else { station.altitude }
+  rate = if station.setback > @position.setback { drop_back_rate } else { catch_up_rate }
+  @position = Position {
+    setback: sky.approach(@position.setback, station.setback, rate),
+    altitude: sky.approach(@position.altitude, sky.within_sky(altitude + gust), sidestep_rate),
+  }
+}
+
+// How far the air is pushing this cap up, or down if it's negative.
+pub fn Cap.gust(self, route: Route, distance: Int) -> Int {
+  if @air(route, distance) is not :squall { return 0 }
+  if @column(distance).floor_mod(4) < 2 { cell } else { -cell }
+}
+
+// Pays for one tick of flight among caps at these positions.
+pub fn Cap.tire(edit self, flock: [Position], air: Air) {
+  rough = if @rough_ticks > 0 { rough_toll } else { 0 }
+  @effort = wake.effort(@position, flock) + rough + air.toll
+  @strength = (@strength - @effort).clamp(0, full_strength)
+  @rough_ticks = max(@rough_ticks - 1, 0)
 }

@@ -1,7 +1,9 @@
 // Who has which place in the formation, and how places are traded.
-import ./cap { Cap, Strength, rough_spell }
+import ./cap { Cap, Strength, full_strength, rough_spell, rough_toll }
 import ./class { Graduate, class_size }
 import ./formation { Formation, row_of }
+import ./route { Route }
+import ./wake
 
 // A cap's place in the formation is its index in `flying`, so a place can't hold two.
 pub type Flock { pub readonly flying: List<Cap> }
@@ -93,4 +95,32 @@ pub fn Flock.call_back(edit self, place: Size) {
   // If the other wing is longer, the last row is over there.
   last = @flying.size - 1
   if row_of(at) < row_of(last) { trade(edit @flying, at, last) }
+}
+
+// Moves every cap for one tick, and then charges each for where it really is.
+pub fn Flock.fly(edit self, shape: Formation, route: Route, distance: Int) {
+  claim @flying.size == (old @flying).size
+  claim every place in 0..@flying.size {
+    has_paid(@flying[place], (old @flying)[place], @flying, route, distance)
+  }
+
+  var moved = @flying
+  for place in 0..moved.size {
+    moved[place].drift(shape, place, moved[place].gust(route, distance))
+  }
+
+  positions = moved.map(cap => cap.position)
+  for edit cap in moved { cap.tire(positions, cap.air(route, distance)) }
+  @flying = moved
+}
+
+// A cap's effort comes from its real position among the others, and from the air there. That's all
+// that changes its strength, and its time in rough air runs down.
+spec fn has_paid(cap: Cap, before: Cap, flock: [Cap], route: Route, distance: Int) -> Bool {
+  rough = if before.rough_ticks > 0 { rough_toll } else { 0 }
+  calm = wake.effort(cap.position, flock.map(other => other.position))
+  cap.graduate == before.graduate
+    and cap.effort == calm + rough + cap.air(route, distance).toll
+    and cap.strength == min(max(before.strength - cap.effort, 0), full_strength)
+    and cap.rough_ticks == max(before.rough_ticks - 1, 0)
 }

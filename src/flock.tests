@@ -1,3 +1,5 @@
+import ./route { Passage }
+
 fn flock_with(strengths: [Strength; class_size]) -> Flock {
   Flock.new(Formation.new(800), strengths)
 }
@@ -39,4 +41,51 @@ test "calling a cap that's at the back already changes nothing" {
 test "the most tired cap is looked for ahead of the last row" {
   flock = flock_with([9, 9, 9, 9, 9, 9, 9, 9, 3, 1, 2])
   expect flock.most_tired() == flock.place_of(:ines)
+}
+
+const open_route = Route { passages: [] }
+
+fn Flock.cruise(edit self, ticks: Int) {
+  for _ in 0..ticks { @fly(Formation.new(800), open_route, 0) }
+}
+
+fn Flock.efforts(self) -> List<Int> { @flying.map(cap => cap.effort) }
+
+test "the leader tires while the back rests" {
+  var flock = fresh_flock()
+  flock.cruise(10)
+  expect flock.flying[0].strength == 19_000 and flock.flying[10].strength == 20_130
+}
+
+test "a cap that's been called back has no shelter until it has really got there" {
+  var flock = fresh_flock()
+  flock.call_back(0)
+  flock.cruise(1)
+  expect flock.place_of(:ada) == 9 and flock.flying[9].effort == wake.full_effort + rough_toll
+}
+
+test "the formation is smooth again soon after any change of places" {
+  var steady = fresh_flock(), changed = fresh_flock()
+  changed.call_back(each(0..9))
+  changed.cruise(rough_spell - 1)
+  expect not changed.in_rough_air().is_empty()
+
+  changed.cruise(3)
+  steady.cruise(1)
+  expect changed.in_rough_air().is_empty() and changed.efforts() == steady.efforts()
+}
+
+test "a steeple or a squall only hurts the caps that are in it" {
+  var flock = fresh_flock()
+  route = Route { passages: [Passage { floor: 4, roof: 13 }] }
+  flock.fly(Formation.new(800), route, 40)
+
+  // The cap in the squall has also been blown out of most of its shelter.
+  expect flock.efforts() == [100, 50, 50, 25, 25, 9, 9, -3, -3, 300 + 64, 1200 - 13]
+}
+
+test "a squall blows a cap off its station" {
+  var flock = fresh_flock()
+  flock.fly(Formation.new(800), Route { passages: [Passage { floor: 0, roof: 8 }] }, 20)
+  expect flock.flying[0].position.altitude == 880 and flock.flying[2].position.altitude == 700
 }

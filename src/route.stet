@@ -28,7 +28,7 @@ pub table Air | toll: Size {
   steeple     | 1200
 }
 
-pub type Route { pub readonly passages: List<Passage> }
+pub data Route { passages: List<Passage> }
 
 const open_sky = Passage { floor: 0, roof: levels }
 
