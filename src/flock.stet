@@ -1,15 +1,26 @@
-// Who has which place in the formation, and how places are traded.
+// Who has which place in the formation, how places are traded, and who has had to settle.
 import ./cap { Cap, Strength, full_strength, rough_spell, rough_toll }
 import ./class { Graduate, class_size }
 import ./formation { Formation, row_of }
 import ./route { Route }
+import ./statue { Statue }
 import ./wake
 
-// A cap's place in the formation is its index in `flying`, so a place can't hold two.
-pub type Flock { pub readonly flying: List<Cap> }
-  claim @flying.size <= class_size
-  // However places are traded, no cap is lost or has two of them.
-  claim every graduate: Graduate { @flying.count(cap => cap.graduate == graduate) == 1 }
+// A cap that wore out when the point of the formation was at `distance`.
+pub data Settled { cap: Cap, distance: Int, statue: Statue }
+
+// A cap's place in the formation is its index in `flying`, so a place can't hold two. `settled` is
+// in the order that they wore out.
+pub type Flock { pub readonly flying: List<Cap>, pub readonly settled: List<Settled> = [] }
+  claim @flying.size + @settled.size == class_size
+  // Everyone has either one place or one statue. No cap is lost, or is in two places.
+  claim every graduate: Graduate {
+    @flying.count(cap => cap.graduate == graduate)
+        + @settled.count(each => each.cap.graduate == graduate)
+      == 1
+  }
+  // Only exhausted caps settle.
+  claim every each in @settled { each.cap.strength == 0 }
 
 // The class takes off in alphabetical order.
 pub fn Flock.new(shape: Formation, strengths: [Strength; class_size]) -> Flock {
@@ -60,16 +71,16 @@ spec fn is_rightful_leader(graduate: Graduate, before: [Cap]) -> Bool {
 
 // Sends the cap in this place to the last row, and moves the rest of its wing up. A cap that's
 // there already stays put.
-pub fn Flock.call_back(edit self, place: Size) {
+pub fn Flock.call_back(edit self, place: Size) -> Size {
   require place < @flying.size
 
   // When the leader drops back, the strongest cap in the next row takes over.
   claim if place == 0 and @flying.size > 1 { is_rightful_leader(@flying[0].graduate, old @flying) }
 
-  // The cap that was called ends up in the last row.
-  claim any now in 0..@flying.size {
-    @flying[now].graduate == (old @flying)[place].graduate and @is_at_back(now)
-  }
+  // The cap that was called ends up in the last row, which is the place that's returned.
+  claim result < @flying.size and @is_at_back(result)
+  claim @flying[result].graduate == (old @flying)[place].graduate
+  claim @flying[result].strength == (old @flying)[place].strength
 
   // Every cap that has a new place is in rough air.
   claim @flying.size == (old @flying).size
@@ -77,7 +88,7 @@ pub fn Flock.call_back(edit self, place: Size) {
     @flying[now] == (old @flying)[now] or @flying[now].rough_ticks > 0
   }
 
-  if @is_at_back(place) { return }
+  if @is_at_back(place) { return place }
 
   var at = place
   if at == 0 {
@@ -87,6 +98,7 @@ pub fn Flock.call_back(edit self, place: Size) {
 
   while at + 2 < @flying.size {
     invariant @flying[at].graduate == (old @flying)[place].graduate
+    invariant @flying[at].strength == (old @flying)[place].strength
 
     trade(edit @flying, at, at + 2)
     at += 2
@@ -94,7 +106,10 @@ pub fn Flock.call_back(edit self, place: Size) {
 
   // If the other wing is longer, the last row is over there.
   last = @flying.size - 1
-  if row_of(at) < row_of(last) { trade(edit @flying, at, last) }
+  if row_of(at) == row_of(last) { return at }
+
+  trade(edit @flying, at, last)
+  last
 }
 
 // Moves every cap for one tick, and then charges each for where it really is.
@@ -123,4 +138,26 @@ spec fn has_paid(cap: Cap, before: Cap, flock: [Cap], route: Route, distance: In
     and cap.effort == calm + rough + cap.air(route, distance).toll
     and cap.strength == min(max(before.strength - cap.effort, 0), full_strength)
     and cap.rough_ticks == max(before.rough_ticks - 1, 0)
+}
+
+// An exhausted cap drops back as if it had been called, and then leaves for the next statue.
+fn Flock.settle(edit self, place: Size, distance: Int) {
+  require place < @flying.size and @flying[place].strength == 0
+  require distance <= statue.last_column
+
+  at = @call_back(place)
+
+  // The cap beside it in the last row fills the gap, so that the places stay numbered from 0.
+  last = @flying.size - 1
+  if at != last { trade(edit @flying, at, last) }
+
+  cap = @flying.remove(last)
+  @settled.push(Settled { cap, distance, statue: statue.next_from(cap.column(distance)) })
+}
+
+pub fn Flock.settle_exhausted(edit self, distance: Int) {
+  require distance <= statue.last_column
+  claim every cap in @flying { cap.strength > 0 }
+
+  while @flying.find_where(cap => cap.strength == 0) is some(place) { @settle(place, distance) }
 }

@@ -1,3 +1,4 @@
+import arrays
 import ./route { Passage }
 
 fn flock_with(strengths: [Strength; class_size]) -> Flock {
@@ -14,27 +15,27 @@ fn Flock.in_rough_air(self) -> Text { initials(@flying.filter(cap => cap.rough_t
 
 test "the stronger cap in the next row takes over, even if one farther back is stronger still" {
   var flock = flock_with([9, 5, 6, 99, 99, 9, 9, 9, 9, 9, 9])
-  flock.call_back(0)
+  _ = flock.call_back(0)
   expect flock.order() == "CBEDGFIHKJA"
   expect flock.in_rough_air() == "CEGIKA"
 }
 
 test "the upper wing wins a tie for the lead" {
   var flock = fresh_flock()
-  flock.call_back(0)
+  _ = flock.call_back(0)
   expect flock.order() == "BDCFEHGJIAK"
 }
 
 test "calling a cap back only disturbs those behind it on its wing" {
   var flock = fresh_flock()
-  flock.call_back(5)
+  _ = flock.call_back(5)
   expect flock.order() == "ABCDEHGJIFK"
   expect flock.in_rough_air() == "HJF"
 }
 
 test "calling a cap that's at the back already changes nothing" {
   var flock = fresh_flock()
-  flock.call_back(each(9, 10))
+  _ = flock.call_back(each(9, 10))
   expect flock == fresh_flock()
 }
 
@@ -59,14 +60,14 @@ test "the leader tires while the back rests" {
 
 test "a cap that's been called back has no shelter until it has really got there" {
   var flock = fresh_flock()
-  flock.call_back(0)
+  _ = flock.call_back(0)
   flock.cruise(1)
   expect flock.place_of(:ada) == 9 and flock.flying[9].effort == wake.full_effort + rough_toll
 }
 
 test "the formation is smooth again soon after any change of places" {
   var steady = fresh_flock(), changed = fresh_flock()
-  changed.call_back(each(0..9))
+  _ = changed.call_back(each(0..9))
   changed.cruise(rough_spell - 1)
   expect not changed.in_rough_air().is_empty()
 
@@ -88,4 +89,39 @@ test "a squall blows a cap off its station" {
   var flock = fresh_flock()
   flock.fly(Formation.new(800), Route { passages: [Passage { floor: 0, roof: 8 }] }, 20)
   expect flock.flying[0].position.altitude == 880 and flock.flying[2].position.altitude == 700
+}
+
+test "an exhausted leader hands over to the strongest behind it, and makes for the next statue" {
+  var flock = flock_with([0, 5, 6, 9, 9, 9, 9, 9, 9, 9, 9])
+  flock.settle_exhausted(81)
+  expect flock.order() == "CBEDGFIHKJ"
+  expect flock.settled.map(each => (each.cap.graduate, each.statue)) == [(:ada, :donor)]
+}
+
+test "the last row closes up behind a cap that leaves it" {
+  var flock = flock_with([9, 9, 9, 9, 9, 9, 9, 9, 9, 0, 9])
+  flock.settle_exhausted(100)
+  expect flock.order() == "ABCDEFGHIK" and flock.in_rough_air() == "K"
+  expect flock.settled[0].statue == :founder  // It's 20 columns behind the leader.
+}
+
+test "a cap crosses over if the last row is on the other wing" {
+  var flock = flock_with([9, 9, 9, 9, 9, 9, 9, 9, 9, 9, 0])
+  flock.settle_exhausted(0)
+  _ = flock.call_back(6)
+  expect flock.order() == "ABCDEFIHJG"
+}
+
+test "any caps can wear out together, even the whole class" (is_exhausted: [Bool; class_size]) {
+  var flock = flock_with(arrays.map(is_exhausted, is_out => if is_out { 0 } else { 9 }))
+  flock.settle_exhausted(statue.last_column)
+  for graduate in Graduate.all {
+    expect (flock.place_of(graduate) is none) == is_exhausted[Int(graduate)]
+  }
+}
+
+test "a cap that's alone has nobody to trade with" {
+  var flock = flock_with([0, 0, 0, 0, 9, 0, 0, 0, 0, 0, 0])
+  flock.settle_exhausted(0)
+  expect flock.order() == "E" and flock.is_at_back(0) and flock.most_tired() is none
 }
