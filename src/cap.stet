@@ -11,7 +11,7 @@ pub const full_strength = 30_000
 pub const rough_spell = 16
 
 // The extra strength that it spends in each of them.
-pub const rough_toll = 40
+pub const rough_toll = 30
 
 // How far a cap can move within the formation in one tick.
 const drop_back_rate = 125

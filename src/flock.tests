@@ -55,7 +55,7 @@ fn Flock.efforts(self) -> List<Int> { @flying.map(cap => cap.effort) }
 test "the leader tires while the back rests" {
   var flock = fresh_flock()
   flock.cruise(10)
-  expect flock.flying[0].strength == 19_000 and flock.flying[10].strength == 20_130
+  expect flock.flying[0].strength == 19_000 and flock.flying[10].strength == 20_820
 }
 
 test "a cap that's been called back has no shelter until it has really got there" {
@@ -82,7 +82,7 @@ test "a steeple or a squall only hurts the caps that are in it" {
   flock.fly(Formation.new(800), route, 40)
 
   // The cap in the squall has also been blown out of most of its shelter.
-  expect flock.efforts() == [100, 50, 50, 25, 25, 9, 9, -3, -3, 300 + 64, 1200 - 13]
+  expect flock.efforts() == [100, 20, 20, -20, -20, -46, -46, -66, -66, 600 + 24, 2500 - 82]
 }
 
 test "a squall blows a cap off its station" {

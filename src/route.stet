@@ -24,8 +24,8 @@ pub data Passage { floor: Size, roof: Size } where floor + min_gap <= roof <= le
 // `toll` is the extra strength that a cap spends in each tick there.
 pub table Air | toll: Size {
   calm        | 0
-  squall      | 300
-  steeple     | 1200
+  squall      | 600
+  steeple     | 2500
 }
 
 pub data Route { passages: List<Passage> }

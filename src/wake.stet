@@ -5,13 +5,13 @@ import ./sky { Position, cell, row_gap }
 pub const full_effort = 100
 
 // What a neighbor saves a cap that's one row behind it, right on its wake.
-const best_lift = 50
+const best_lift = 80
 
 // A cap that's this far outside a wake gets nothing from it.
-const wake_fringe = 120
+const wake_fringe = 140
 
 // Keeps some lift at the very middle of a wake, straight behind the neighbor.
-const slipstream = 20
+const slipstream = 40
 
 // Each cap trails a wake like a boat's, which spreads by a cell for each row of the formation, as
 // the widest V does. The lift is strongest along its two edges, and fades with distance.

@@ -16,18 +16,18 @@ fn efforts(narrowings: Int) -> List<Int> {
 }
 
 test "the best spot is a row back and a cell to either side" {
-  expect effort_behind_leader(400, 900) == 50 and effort_behind_leader(400, 700) == 50
-  expect effort_behind_leader(each(0..=2000), each(700, 800, 850, 900, 1000, 1300)) >= 50
+  expect effort_behind_leader(400, 900) == 20 and effort_behind_leader(400, 700) == 20
+  expect effort_behind_leader(each(0..=2000), each(700, 800, 850, 900, 1000, 1300)) >= 20
 }
 
-test "straight behind saves a little, and abreast or far to the side saves nothing" {
-  expect effort_behind_leader(400, 800) == 92
+test "straight behind saves less, and abreast or far to the side saves nothing" {
+  expect effort_behind_leader(400, 800) == 78
   expect effort_behind_leader(0, 900) == full_effort
   expect effort_behind_leader(400, 1100) == full_effort
 }
 
-test "in a wide V each row has it easier than the one ahead, and the last two rest" {
-  expect efforts(0) == [100, 50, 50, 25, 25, 9, 9, -3, -3, -13, -13]
+test "in a wide V each row has it easier than the one ahead, and most of them rest" {
+  expect efforts(0) == [100, 20, 20, -20, -20, -46, -46, -66, -66, -82, -82]
 }
 
 test "each narrowing costs the flock more" {

@@ -1,0 +1,98 @@
+// One migration, from the toss to the roll call. It knows nothing of the screen or the clock.
+import arrays
+import random
+import ./cap { Strength, full_strength }
+import ./class { Graduate, class_size }
+import ./flock { Flock }
+import ./formation { Formation }
+import ./route { Route }
+import ./sky
+import ./statue { Statue }
+
+// After the last column, this many ticks are left for the caps to come down.
+pub const landing_time = 40
+
+type Distance = Int where 0 <= it <= route.length
+type LandingTicks = Int where 0 <= it <= landing_time
+
+pub type Journey {
+  pub readonly route: Route,
+  pub shape: Formation,
+  pub readonly flock: Flock,
+  // The column that the point of the formation has reached.
+  pub readonly distance: Distance = 0,
+  pub readonly landing_ticks: LandingTicks = 0,
+}
+  // Nobody is made to fly on with no strength left.
+  claim every cap in @flock.flying { cap.strength > 0 }
+
+// Some slept better than others the night before.
+fn starting_strength(edit rng: random.Rng) -> Strength {
+  claim result > 0
+
+  full_strength - rng.below(full_strength / 4)
+}
+
+pub fn Journey.new(number: Int) -> Journey {
+  var rng = random.new(number)
+  shape = Formation.new(sky.levels / 2 * sky.cell)
+  strengths = arrays.map(Graduate.all, _ => starting_strength(edit rng))
+  Journey { route: Route.new(edit rng), shape, flock: Flock.new(shape, strengths) }
+}
+
+pub fn Journey.is_flying(self) -> Bool { @distance < route.length and not @flock.flying.is_empty() }
+
+pub fn Journey.is_over(self) -> Bool { @landing_ticks == landing_time }
+
+// Whether a cap that has worn out is still gliding toward a statue that's ahead.
+fn Journey.is_gliding(self) -> Bool {
+  @distance < route.length and @flock.settled.any(each => each.statue.column() > @distance)
+}
+
+pub fn Journey.call_back(edit self, place: Size) {
+  require place < @flock.flying.size
+
+  if @is_flying() { _ = @flock.call_back(place) }
+}
+
+spec fn Journey.ticks_used(self) -> Int { @distance + @landing_ticks }
+
+pub fn Journey.tick(edit self) {
+  // Both parts of `ticks_used` have a limit, so the journey always ends.
+  claim (old self).is_over() or @ticks_used() == (old self).ticks_used() + 1
+
+  if @is_flying() {
+    @distance += 1
+    @shape.tick()
+    @flock.fly(@shape, @route, @distance)
+    @flock.settle_exhausted(@distance)
+  } else if @is_gliding() {
+    @distance += 1
+  } else if not @is_over() {
+    @landing_ticks += 1
+  }
+}
+
+pub type Landing = cape_gown | on_statue(Statue)
+
+fn Journey.landing_of(self, graduate: Graduate) -> Landing {
+  settled = @flock.settled.first_where(each => each.cap.graduate == graduate) else return :cape_gown
+  :on_statue(settled.statue)
+}
+
+// Where each cap landed, in alphabetical order.
+pub fn Journey.roll_call(self) -> List<(Graduate, Landing)> {
+  require @is_over()
+  claim result.size == class_size
+  claim every at, entry in result { entry.0 == Graduate.all[at] and @is_true(entry.0, entry.1) }
+
+  Graduate.all.map(graduate => (graduate, @landing_of(graduate)))
+}
+
+spec fn Journey.is_true(self, graduate: Graduate, landing: Landing) -> Bool {
+  match landing {
+    :cape_gown => @flock.flying.any(cap => cap.graduate == graduate)
+    :on_statue(perch) =>
+      @flock.settled.any(each => each.cap.graduate == graduate and each.statue == perch)
+  }
+}

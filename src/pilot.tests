@@ -1,0 +1,48 @@
+// A player for tests. It only does what the keys can, one thing of each kind in a tick.
+import ./journey { Journey }
+import ./route
+import ./sky
+
+// It turns to the next passage once the tail is sure to clear this one.
+fn next_passage(journey: Journey) -> route.Passage {
+  journey.route.passage_at(journey.distance + 3)
+}
+
+// Heads for the middle of the next gap, in the widest V that fits it.
+pub fn steer(edit journey: Journey) {
+  passage = next_passage(journey)
+  middle = (passage.floor + passage.roof - 1) / 2 * sky.cell
+  if journey.shape.aim < middle { journey.shape.climb() }
+  if journey.shape.aim > middle { journey.shape.dive() }
+
+  reach = (passage.roof - passage.floor - 1) / 2
+  flare = min((reach - 1) * sky.cell / 4, 100)
+  has_tail_passed = route.past_middle(journey.distance + 3) > -12
+  if journey.shape.spread.flare > flare {
+    journey.shape.narrow()
+  } else if journey.shape.spread.wider().flare <= flare and has_tail_passed {
+    journey.shape.widen()
+  }
+}
+
+// Calls the most tired cap back, once in this many columns.
+pub fn rotate(edit journey: Journey, period: Int) {
+  if journey.distance % period == 0 and journey.flock.most_tired() is some(place) {
+    journey.call_back(place)
+  }
+}
+
+pub fn fly_well(edit journey: Journey) {
+  steer(edit journey)
+  rotate(edit journey, 60)
+}
+
+pub fn play(number: Int, each_tick: fn(edit Journey)) -> Journey {
+  var journey = Journey.new(number)
+  while not journey.is_over() {
+    each_tick(edit journey)
+    journey.tick()
+  }
+
+  journey
+}
