@@ -30,6 +30,13 @@ pub data Cap {
   effort: Int = 0,
 }
 
+pub type Condition = fresh | tired | fading
+
+pub fn Cap.condition(self) -> Condition {
+  if @strength > full_strength / 2 { return :fresh }
+  if @strength > full_strength / 4 { :tired } else { :fading }
+}
+
 // The column of the route that it's over, when the point of the formation is at `distance`.
 pub fn Cap.column(self, distance: Int) -> Int { distance - sky.nearest_cell(@position.setback) }
 

@@ -76,7 +76,8 @@ pub fn Route.air_at(self, column: Int, level: Int) -> Air {
 
   passage = @passage_at(column)
   aside = past_middle(column).abs()
-  if level < passage.floor and aside <= steeple_radius(passage.floor - 1 - level) {
+  has_steeple = passage.floor > 0
+  if has_steeple and level < passage.floor and aside <= steeple_radius(passage.floor - 1 - level) {
     return :steeple
   }
 

@@ -1,0 +1,71 @@
+// Draws everything in the picture but the caps.
+import extra/tui { Color, Frame, Style }
+import ./route
+import ./sky { levels }
+import ./stage { Stage, ground }
+
+const slate: Color = :rgb(70, 62, 84)
+const rain: Color = :rgb(190, 208, 236)
+const thundercloud: Color = :rgb(52, 56, 78)
+const lightning: Color = :rgb(255, 232, 110)
+
+pub fn draw(edit frame: Frame, stage: Stage) {
+  for level in ground..levels {
+    for column in stage.left()..stage.right() {
+      stage.put(edit frame, column, level, " ", Style { background: stage.backdrop(column, level) })
+    }
+  }
+
+  draw_hazards(edit frame, stage)
+}
+
+// A fixed number from 0 to `count - 1` that looks random, for scattering things.
+fn scatter(seed: Int, count: Int) -> Int { Int((u32.wrap(seed) *% 2_654_435_761) >> 16) % count }
+
+// This asks the route about each cell, so that what's drawn is exactly what hurts.
+fn draw_hazards(edit frame: Frame, stage: Stage) {
+  for column in stage.left()..stage.right() {
+    for level in ground..levels {
+      match stage.route.air_at(column, level) {
+        :calm => {}
+        :squall => draw_squall(edit frame, stage, column, level)
+        :steeple => draw_steeple(edit frame, stage, column, level)
+      }
+    }
+  }
+}
+
+fn draw_squall(edit frame: Frame, stage: Stage, column: Int, level: Int) {
+  is_flashing = scatter(stage.distance / 2 + column / route.stretch, 12) == 0
+  if level >= levels - 1 - scatter(column / 2, 2) {
+    stage.sketch(edit frame, column, level, "▓", thundercloud)
+  } else if is_flashing and route.past_middle(column) == 0 {
+    stage.sketch(edit frame, column, level, if level % 2 == 0 { "/" } else { `\` }, lightning)
+  } else {
+    drop = if (column - level - stage.distance).floor_mod(3) == 0 { "/" } else { "·" }
+    stage.sketch(edit frame, column, level, drop, rain)
+  }
+}
+
+// Each row has one cell for each that the steeple fills there.
+table steeple_row(below_tip: Int) -> Str {
+  0    => "†"
+  1    => "▲"
+  2    => "▐█▌"
+  3    => "▟█▙"
+  4    => "███"
+  5    => "▟███▙"
+  6    => "▌ ∩ ▐"
+  8    => "▌ o ▐"
+  else => "▌   ▐"
+}
+
+fn draw_steeple(edit frame: Frame, stage: Stage, column: Int, level: Int) {
+  passage = stage.route.passage_at(column)
+  below_tip = passage.floor - 1 - level
+  char =
+    steeple_row(below_tip).char_list()[route.past_middle(column) + route.steeple_radius(below_tip)]
+  is_spire = below_tip <= 5
+  background = if is_spire { stage.daylight(level) } else { stage.backdrop(column, level) }
+  stage.put(edit frame, column, level, "{char}", Style { color: slate, background })
+}
