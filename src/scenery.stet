@@ -2,8 +2,10 @@
 import extra/tui { Color, Frame, Style }
 import ./route
 import ./sky { levels }
-import ./stage { Stage, ground }
+import ./stage { Stage, ground, scatter }
+import ./town
 
+const cloud: Color = :rgb(246, 248, 255)
 const slate: Color = :rgb(70, 62, 84)
 const rain: Color = :rgb(190, 208, 236)
 const thundercloud: Color = :rgb(52, 56, 78)
@@ -16,11 +18,22 @@ pub fn draw(edit frame: Frame, stage: Stage) {
     }
   }
 
+  draw_clouds(edit frame, stage)
+  town.draw(edit frame, stage)
   draw_hazards(edit frame, stage)
 }
 
-// A fixed number from 0 to `count - 1` that looks random, for scattering things.
-fn scatter(seed: Int, count: Int) -> Int { Int((u32.wrap(seed) *% 2_654_435_761) >> 16) % count }
+// Fair-weather clouds are far away, so they pass at a third of the speed.
+fn draw_clouds(edit frame: Frame, stage: Stage) {
+  spacing = 30
+  passed = stage.distance / 3
+  for index in passed / spacing - 1..=(passed + stage.width) / spacing {
+    column = stage.left() + index * spacing + scatter(index, 16) - passed
+    level = 4 + scatter(index + 1000, 10)
+    stage.sketch(edit frame, column, level + 1, "   .--.", cloud)
+    stage.sketch(edit frame, column, level, ".-(    )-.", cloud)
+  }
+}
 
 // This asks the route about each cell, so that what's drawn is exactly what hurts.
 fn draw_hazards(edit frame: Frame, stage: Stage) {

@@ -2,12 +2,16 @@
 import extra/tui { Color, Frame, Style }
 import ./cap { Cap }
 import ./class { Graduate }
+import ./flock { Settled }
 import ./journey { Journey }
+import ./route
 import ./sky
-import ./stage { Stage }
+import ./stage { Stage, ground }
+import ./town
 
 const felt: Color = :rgb(16, 16, 24)
 const white: Color = :rgb(255, 255, 255)
+const pewter: Color = :rgb(110, 110, 122)
 const gold: Color = :rgb(176, 108, 0)
 const amber: Color = :rgb(255, 190, 40)
 const red: Color = :rgb(214, 30, 40)
@@ -24,12 +28,12 @@ table Pose  | tassel: Str | back: Str | front: Str {
 fn draw_cap(
   edit frame: Frame,
   stage: Stage,
-  column: Int,
-  level: Int,
+  spot: (Int, Int),
   graduate: Graduate,
   pose: Pose,
   crown: Color,
 ) {
+  (column, level) = spot
   stage.sketch(edit frame, column - 2, level, pose.tassel, gold)
   stage.sketch(
     edit frame,
@@ -62,19 +66,49 @@ fn flying_pose(flier: Cap, journey: Journey) -> Pose {
   if beat % 8 < 2 { :flutter } else { :level }
 }
 
-pub fn draw(edit frame: Frame, stage: Stage, journey: Journey) {
+// Where a cap is after this many ticks of gliding from one (column, level) to another. It keeps
+// pace with the flock until it's over its goal, and sinks no faster than a level in two ticks.
+fn glide(from: (Int, Int), to: (Int, Int), ticks: Size) -> (Int, Int) {
+  duration = max(max(to.0 - from.0, 2 * (from.1 - to.1).abs()), 1)
+  level = from.1 + (to.1 - from.1) * min(ticks, duration) / duration
+  (sky.approach(from.0, to.0, ticks), level)
+}
+
+// Caps that share a statue stack up on its head.
+fn draw_settled(edit frame: Frame, stage: Stage, journey: Journey) {
+  for order, each in journey.flock.settled {
+    beneath = journey.flock.settled[..order].count(other => other.statue == each.statue)
+    perch = (each.statue.column(), town.perch_level + beneath)
+    start = (each.cap.column(each.distance), each.cap.level())
+    spot = glide(start, perch, journey.distance + journey.landing_ticks - each.distance)
+    pose: Pose = if spot == perch { :level } else { :nose_down }
+    draw_cap(edit frame, stage, spot, each.cap.graduate, pose, pewter)
+  }
+}
+
+// Those who arrive line up along the beach, with the leader farthest out.
+fn draw_arrivals(edit frame: Frame, stage: Stage, journey: Journey) {
+  for place, flier in journey.flock.flying {
+    towel = (route.length + 8 + 4 * (journey.flock.flying.size - 1 - place), ground + 1)
+    spot = glide((flier.column(journey.distance), flier.level()), towel, 2 * journey.landing_ticks)
+    draw_cap(edit frame, stage, spot, flier.graduate, :level, crown_color(flier.condition()))
+  }
+}
+
+fn draw_formation(edit frame: Frame, stage: Stage, journey: Journey) {
   stage.sketch(edit frame, journey.distance + 3, sky.nearest_cell(journey.shape.aim), "›", felt)
   for _, flier in reverse journey.flock.flying {
-    column = flier.column(journey.distance)
+    spot = (flier.column(journey.distance), flier.level())
     pose = flying_pose(flier, journey)
-    draw_cap(
-      edit frame,
-      stage,
-      column,
-      flier.level(),
-      flier.graduate,
-      pose,
-      crown_color(flier.condition()),
-    )
+    draw_cap(edit frame, stage, spot, flier.graduate, pose, crown_color(flier.condition()))
+  }
+}
+
+pub fn draw(edit frame: Frame, stage: Stage, journey: Journey) {
+  draw_settled(edit frame, stage, journey)
+  if journey.is_flying() {
+    draw_formation(edit frame, stage, journey)
+  } else {
+    draw_arrivals(edit frame, stage, journey)
   }
 }

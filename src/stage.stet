@@ -7,6 +7,10 @@ import ./sky { levels }
 pub const ground = -3
 pub const rows = levels - ground
 
+// Past this column the town gives way to a beach, with the sea behind it.
+pub const shore = route.length + 5
+const sea: Color = :rgb(96, 170, 214)
+
 // The leader's column on the screen. The whole flock fits to its left.
 const leader_column = 25
 
@@ -38,6 +42,8 @@ pub fn Stage.daylight(self, level: Int) -> Color {
 }
 
 pub fn Stage.backdrop(self, column: Int, level: Int) -> Color {
+  if level == ground + 1 and column >= shore { return sea }
+
   match @route.air_at(column, level) {
     :calm => @daylight(level)
     :squall => :rgb(88, 98, 124)
@@ -56,4 +62,9 @@ pub fn Stage.sketch(self, edit frame: Frame, column: Int, level: Int, text: Str,
     at = column + offset
     @put(edit frame, at, level, "{char}", Style { color, background: @backdrop(at, level) })
   }
+}
+
+// A fixed number from 0 to `count - 1` that looks random, for scattering things.
+pub fn scatter(seed: Int, count: Int) -> Int {
+  Int((u32.wrap(seed) *% 2_654_435_761) >> 16) % count
 }
