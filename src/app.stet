@@ -1,16 +1,21 @@
 // What the player is doing, and what each command means. There are no ports here.
 import ./class { Graduate }
 import ./journey { Journey }
+import ./news { Ticker }
 
-pub type App { pub readonly journey: Journey }
+pub type App { pub readonly journey: Journey, pub readonly ticker: Ticker }
 
 pub type Command = climb | dive | widen | narrow | relieve_leader | call_most_tired | call(Graduate)
 
-pub fn App.new(route_number: Int) -> App { App { journey: Journey.new(route_number) } }
+pub fn App.new(route_number: Int) -> App {
+  ticker = Ticker.new("The caps go up, and decide to keep going.")
+  App { journey: Journey.new(route_number), ticker }
+}
 
 pub fn App.obey(edit self, command: Command) {
   if not @journey.is_flying() { return }
 
+  before = @journey
   match command {
     :climb => @journey.shape.climb()
     :dive => @journey.shape.dive()
@@ -22,6 +27,17 @@ pub fn App.obey(edit self, command: Command) {
       @journey.call_back(place)
     }
   }
+
+  @report_since(before)
 }
 
-pub fn App.tick(edit self) { @journey.tick() }
+pub fn App.tick(edit self) {
+  before = @journey
+  @journey.tick()
+  @ticker.tick()
+  @report_since(before)
+}
+
+fn App.report_since(edit self, before: Journey) {
+  if news.between(before, @journey) is some(story) { @ticker.offer(story) }
+}

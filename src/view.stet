@@ -2,6 +2,7 @@
 import extra/term_ui as ui
 import ./app { App }
 import ./class { Graduate }
+import ./dashboard
 import ./journey { Journey }
 import ./scenery
 import ./sprites
@@ -11,7 +12,10 @@ const tick = 100ms
 
 // This runs again after every key or timer, so it only changes the state inside a handler.
 pub fn show(edit app: App) {
+  dashboard.progress(app.journey)
   picture(app.journey)
+  dashboard.commentary(app.ticker)
+  dashboard.roster(app.journey)
   ui.label("↑↓ steer  ←→ narrow/widen  Space new leader  Enter or A-K call back  Q quit")
   flight_keys(edit app)
   if ui.every("tick", tick) { app.tick() }

@@ -82,9 +82,20 @@ test "each steeple's tip is drawn at its own level, and there are no others" {
   while game.app.journey.is_flying() {
     floor = game.app.journey.route.passage_at(game.app.journey.distance).floor
     tip = game.screen.lines().find_where(line => line.char_list().get(45) == '†')
-    expect tip == if floor > 0 { sky.levels - floor } else { none }
+    expect tip == if floor > 0 { 1 + sky.levels - floor } else { none }
 
     for _ in 0..route.stretch { game.app.tick() }
     game.press("")
   }
+}
+
+test "the roster shows who's tiring, who's resting and who has settled" {
+  var game = Game.new(1)
+  game.wait(1)
+  expect game.screen.contains("Ada--  Bo-    Cleo-  Dev+ ") and game.screen.contains("11 aloft")
+
+  while game.app.journey.flock.settled.is_empty() { game.app.tick() }
+  game.press("")
+  expect game.screen.lines()[22].starts_with(" statue █") and game.screen.contains("10 aloft")
+  expect game.screen.contains("Ada can go no farther")
 }

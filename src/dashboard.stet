@@ -1,0 +1,84 @@
+// The lines above and below the picture: how far the flock has come, and how each cap is doing.
+import extra/term_ui as ui
+import extra/tui { Color, Frame, Style }
+import ./cap { Cap, Condition, full_strength }
+import ./class { Graduate }
+import ./journey { Journey }
+import ./news { Ticker, Urgency }
+import ./route
+
+const faint = Style { dim: true }
+const strong = Style { bold: true }
+
+pub fn progress(journey: Journey) {
+  track = 28
+  flown = journey.distance * track / route.length
+  ui.canvas(height: :fixed(1), (edit frame) => {
+    frame.put(1, 0, "Commencement ", Style {})
+    frame.append("━".repeat(flown) + ">", Style { color: :yellow, bold: true })
+    frame.append("─".repeat(track - flown), faint)
+    frame.append(" Cape Gown", Style {})
+    frame.put(frame.columns - 21, 0, "{journey.shape.spread.name} V".pad_start(8), strong)
+    frame.put(frame.columns - 9, 0, "{journey.flock.flying.size} aloft".pad_start(8), strong)
+  })
+}
+
+table story_style(urgency: Urgency) -> Style {
+  :chatter  => Style { italic: true }
+  :warning  => Style { color: :yellow, bold: true }
+  :farewell => Style { color: :cyan, bold: true }
+}
+
+pub fn commentary(ticker: Ticker) {
+  ui.canvas(height: :fixed(1), (edit frame) => {
+    if ticker.story is some(story) { frame.put(1, 0, story.text, story_style(story.urgency)) }
+  })
+}
+
+const bar_width = 6
+const eighths = ["", "▏", "▎", "▍", "▌", "▋", "▊", "▉"]
+
+// This rounds up, so that a cap that's still flying never shows an empty bar.
+fn bar(strength: cap.Strength) -> Text {
+  filled = (strength * bar_width * 8).ceil_div(full_strength)
+  "█".repeat(filled / 8) + eighths[filled % 8]
+}
+
+// Which way a cap's strength is going.
+fn trend(flier: Cap) -> Str {
+  if flier.effort < 0 { return "+" }
+  if flier.effort < 10 { return "" }
+  if flier.effort < 70 { "-" } else { "--" }
+}
+
+table bar_color(condition: Condition) -> Color {
+  :fresh  => :green
+  :tired  => :yellow
+  :fading => :red
+}
+
+fn draw_entry(edit frame: Frame, column: Int, graduate: Graduate, journey: Journey) {
+  place = journey.flock.place_of(graduate) else {
+    frame.put(column, 0, graduate.first_name, faint)
+    return frame.put(column, 1, "statue", faint)
+  }
+
+  flier = journey.flock.flying[place]
+  color = bar_color(flier.condition())
+  frame.put(column, 0, graduate.first_name, Style { bold: true, reverse: place == 0 })
+  frame.append(trend(flier), Style { color: if flier.effort < 0 { :green } else { :red } })
+  frame.put(column, 1, "·".repeat(bar_width), faint)
+  frame.put(column, 1, bar(flier.strength), Style { color })
+}
+
+// Each name keeps its own column, whatever place its cap has, so that it's easy to find.
+pub fn roster(journey: Journey) {
+  ui.canvas(height: :fixed(2), (edit frame) => {
+    for index, graduate in Graduate.all {
+      draw_entry(edit frame, 1 + index * (bar_width + 1), graduate, journey)
+    }
+  })
+}
+
+expect bar(0) == "" and bar(1) == "▏" and bar(full_strength / 2) == "███"
+expect bar(full_strength) == "██████"

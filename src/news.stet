@@ -1,0 +1,84 @@
+// The line of commentary under the picture. It's worked out from what has just changed.
+import ./cap { Cap }
+import ./journey { Journey }
+import ./route { Air }
+
+// The least pressing comes first.
+pub type Urgency = chatter | warning | farewell
+
+pub data Story { text: Text, urgency: Urgency }
+
+// The first cap that passes this test now, and didn't before.
+fn newly(before: Journey, after: Journey, is_so: fn(Cap, Journey) -> Bool) -> Cap? {
+  for flier in after.flock.flying {
+    place = before.flock.place_of(flier.graduate) else panic("a cap came back from its statue")
+    if is_so(flier, after) and not is_so(before.flock.flying[place], before) { return flier }
+  }
+
+  none
+}
+
+fn newly_in(air: Air, before: Journey, after: Journey) -> Cap? {
+  newly(before, after, (flier, journey) => flier.air(journey.route, journey.distance) == air)
+}
+
+fn warning(before: Journey, after: Journey) -> Text? {
+  if newly_in(:steeple, before, after) is some(flier) {
+    return "BONG! {flier.graduate.first_name} has found a steeple."
+  }
+
+  if newly(before, after, (flier, _) => flier.condition() == :fading) is some(flier) {
+    return "{flier.graduate.first_name} is nearly spent! Press {flier.graduate.initial} to call them back."
+  }
+
+  flier = try newly_in(:squall, before, after)
+  "{flier.graduate.first_name} is getting soaked."
+}
+
+fn chatter(before: Journey, after: Journey) -> Text? {
+  if before.is_flying() and not after.is_flying() {
+    return "Cape Gown! Tassels to the left, everyone."
+  }
+
+  leader = try after.flock.flying.first()
+  name = leader.graduate.first_name
+  if leader.graduate != before.flock.flying[0].graduate { return "{name} takes the lead." }
+  if leader.condition() == :tired and before.flock.flying[0].condition() == :fresh {
+    return "{name} is tiring at the front. Space brings up a new leader."
+  }
+
+  none
+}
+
+// The most pressing thing that happened between these two moments of one journey.
+pub fn between(before: Journey, after: Journey) -> Story? {
+  if after.flock.settled.get(before.flock.settled.size) is some(settled) {
+    text =
+      "{settled.cap.graduate.first_name} can go no farther, and makes for {settled.statue.title}."
+    return Story { text, urgency: :farewell }
+  }
+
+  if warning(before, after) is some(text) { return Story { text, urgency: :warning } }
+  Story { text: try chatter(before, after), urgency: :chatter }
+}
+
+const reading_ticks = 30
+
+// Shows one story at a time, for long enough to read.
+pub type Ticker { pub readonly story: Story? = none, age: Size = 0 }
+
+pub fn Ticker.new(opening: Str) -> Ticker {
+  Ticker { story: Story { text: opening, urgency: :chatter } }
+}
+
+// A story doesn't interrupt a more pressing one.
+pub fn Ticker.offer(edit self, take story: Story) {
+  if @story is some(shown) and Int(shown.urgency) > Int(story.urgency) { return }
+  @story = story
+  @age = 0
+}
+
+pub fn Ticker.tick(edit self) {
+  @age += 1
+  if @age >= reading_ticks { @story = none }
+}
