@@ -1,15 +1,23 @@
 // What the player is doing, and what each command means. There are no ports here.
-import ./class { Graduate }
+import ./class { Graduate, class_size }
 import ./journey { Journey }
 import ./news { Ticker }
 
-pub type App { pub readonly journey: Journey, pub readonly ticker: Ticker }
+// The roll call reads a name in this many ticks.
+const ticks_per_name = 4
+
+pub type App {
+  pub readonly route_number: Int,
+  pub readonly journey: Journey,
+  pub readonly ticker: Ticker,
+  roll_call_ticks: Size = 0,
+}
 
 pub type Command = climb | dive | widen | narrow | relieve_leader | call_most_tired | call(Graduate)
 
 pub fn App.new(route_number: Int) -> App {
   ticker = Ticker.new("The caps go up, and decide to keep going.")
-  App { journey: Journey.new(route_number), ticker }
+  App { route_number, journey: Journey.new(route_number), ticker }
 }
 
 pub fn App.obey(edit self, command: Command) {
@@ -31,7 +39,14 @@ pub fn App.obey(edit self, command: Command) {
   @report_since(before)
 }
 
+pub fn App.names_read(self) -> Size { @roll_call_ticks / ticks_per_name }
+
 pub fn App.tick(edit self) {
+  if @journey.is_over() {
+    if @names_read() < class_size { @roll_call_ticks += 1 }
+    return
+  }
+
   before = @journey
   @journey.tick()
   @ticker.tick()

@@ -80,5 +80,16 @@ pub fn roster(journey: Journey) {
   })
 }
 
+// Lists each key with what it does.
+pub fn keys(help: [(Str, Str)]) {
+  ui.canvas(height: :fixed(1), (edit frame) => {
+    frame.put(0, 0, " ", faint)
+    for (key, action) in help {
+      frame.append(key, strong)
+      frame.append(" {action}  ", faint)
+    }
+  })
+}
+
 expect bar(0) == "" and bar(1) == "▏" and bar(full_strength / 2) == "███"
 expect bar(full_strength) == "██████"

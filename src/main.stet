@@ -16,9 +16,6 @@ data Options {
 
 Options is cli.Cli { route as "--route N" }
 
-// A random route gets a number that's short enough to remember.
-const random_routes = 9999
-
 // How long the program has to finish after a signal such as SIGTERM.
 const time_to_stop = 5s
 
@@ -39,7 +36,7 @@ fn run_on_screen(edit app: App) -> ui.Ending {
 
 fn main() -> u8 {
   options = cli.read<Options>("mortarboards") catch e { return cli.report(e) }
-  var app = App.new(options.route else (1 + Random.below(random_routes)))
+  var app = App.new(options.route else view.random_route())
   ending = run_on_screen(edit app) catch e {
     return io.report(1, "mortarboards: can't use the terminal: {e}")
   }

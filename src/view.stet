@@ -4,22 +4,44 @@ import ./app { App }
 import ./class { Graduate }
 import ./dashboard
 import ./journey { Journey }
+import ./roll_call
 import ./scenery
 import ./sprites
 import ./stage { Stage }
 
 const tick = 100ms
 
+// A random route gets a number that's short enough to remember.
+pub fn random_route() -> Int { 1 + Random.below(9999) }
+
 // This runs again after every key or timer, so it only changes the state inside a handler.
 pub fn show(edit app: App) {
+  if app.journey.is_over() { ending(edit app) } else { flight(edit app) }
+  if ui.every("tick", tick) { app.tick() }
+  if is_letter_pressed('Q') { ui.quit() }
+}
+
+fn flight(edit app: App) {
   dashboard.progress(app.journey)
   picture(app.journey)
   dashboard.commentary(app.ticker)
   dashboard.roster(app.journey)
-  ui.label("↑↓ steer  ←→ narrow/widen  Space new leader  Enter or A-K call back  Q quit")
+  dashboard.keys([
+    ("↑↓", "steer"),
+    ("←→", "narrow/widen"),
+    ("Space", "new leader"),
+    ("Enter/A-K", "call back"),
+    ("Q", "quit"),
+  ])
   flight_keys(edit app)
-  if ui.every("tick", tick) { app.tick() }
-  if is_letter_pressed('Q') { ui.quit() }
+}
+
+// None of the flight's keys does anything here, so a late press can't skip the roll call.
+fn ending(edit app: App) {
+  roll_call.show(app.journey, app.route_number, app.names_read())
+  dashboard.keys([("R", "fly this route again"), ("N", "new route"), ("Q", "quit")])
+  if is_letter_pressed('R') { app = App.new(app.route_number) }
+  if is_letter_pressed('N') { app = App.new(random_route()) }
 }
 
 // The screen shows capitals, so a letter works with or without Shift.

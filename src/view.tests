@@ -99,3 +99,36 @@ test "the roster shows who's tiring, who's resting and who has settled" {
   expect game.screen.lines()[22].starts_with(" statue █") and game.screen.contains("10 aloft")
   expect game.screen.contains("Ada can go no farther")
 }
+
+// Plays with no screen up to the roll call, without touching a key.
+fn Game.drift_to_end(edit self) {
+  while not @app.journey.is_over() { @app.tick() }
+  @press("")
+}
+
+test "the roll call reads the names in turn, and says where each cap landed" {
+  var game = Game.new(1)
+  game.drift_to_end()
+  game.wait(5)
+  expect game.screen.contains("Ada   Mathematics .... Settled on the General's Horse, mile 320.")
+  expect not game.screen.contains("Bo ") and not game.screen.contains("reached Cape Gown")
+
+  game.press(" \ra" + up)
+  game.wait(40)
+  expect game.screen.contains("0 of 11 reached Cape Gown.")
+  for each in game.app.journey.flock.settled {
+    lines = game.screen.lines().filter(line => line.contains(" {each.cap.graduate.first_name} "))
+    expect lines.size == 1 and lines[0].contains(each.statue.title)
+  }
+}
+
+test "after the roll call, R flies the same route again and N a new one" {
+  var game = Game.new(-5)
+  game.drift_to_end()
+  game.press("r")
+  expect game.app == App.new(-5)
+
+  game.drift_to_end()
+  game.press("n")
+  expect game.app.route_number > 0 and game.app.journey.distance == 0
+}
