@@ -10,6 +10,8 @@ pub type App {
   pub readonly route_number: Int,
   pub readonly journey: Journey,
   pub readonly ticker: Ticker,
+  // A journey starts paused, so that there's time to read the instructions.
+  pub is_paused: Bool = true,
   roll_call_ticks: Size = 0,
 }
 

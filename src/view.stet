@@ -1,6 +1,7 @@
 // What the screen shows, and what each key does.
 import extra/term_ui as ui
 import ./app { App }
+import ./briefing
 import ./class { Graduate }
 import ./dashboard
 import ./journey { Journey }
@@ -11,14 +12,48 @@ import ./stage { Stage }
 
 const tick = 100ms
 
+// A wider window sees farther ahead, and a taller one gets margins.
+const screen_columns = 80
+const screen_rows = 24
+
 // A random route gets a number that's short enough to remember.
 pub fn random_route() -> Int { 1 + Random.below(9999) }
 
 // This runs again after every key or timer, so it only changes the state inside a handler.
 pub fn show(edit app: App) {
-  if app.journey.is_over() { ending(edit app) } else { flight(edit app) }
-  if ui.every("tick", tick) { app.tick() }
+  ui.with_size((columns, rows) => {
+    // The clock stops too, since nobody can steer what they can't see.
+    if columns < screen_columns or rows < screen_rows {
+      return ui.text(
+        "Please make the window at least {screen_columns} by {screen_rows}, or press Q to quit."
+      )
+    }
+
+    ui.spacer()
+    ui.column(height: :fixed(screen_rows), () => {
+      if app.journey.is_over() { ending(edit app) } else { flight(edit app) }
+    })
+
+    ui.spacer()
+
+    if app.is_paused { briefing_dialog(edit app) } else if ui.every("tick", tick) { app.tick() }
+  })
+
   if is_letter_pressed('Q') { ui.quit() }
+}
+
+fn briefing_dialog(edit app: App) {
+  ui.dialog("briefing", "The Mortarboards Fly South", width: :fixed(68), () => {
+    has_started = app.journey.distance > 0
+    briefing.show(
+      if has_started { "Paused. Press Space to fly on." } else { "Press Space to toss your cap." }
+    )
+    if ui.is_pressed(:char(' ')) { app.is_paused = false }
+    if is_letter_pressed('P') { app.is_paused = false }
+
+    // A dialog takes every key.
+    if is_letter_pressed('Q') { ui.quit() }
+  })
 }
 
 fn flight(edit app: App) {
@@ -28,12 +63,14 @@ fn flight(edit app: App) {
   dashboard.roster(app.journey)
   dashboard.keys([
     ("↑↓", "steer"),
-    ("←→", "narrow/widen"),
+    ("←→", "width"),
     ("Space", "new leader"),
     ("Enter/A-K", "call back"),
+    ("P", "pause"),
     ("Q", "quit"),
   ])
   flight_keys(edit app)
+  if is_letter_pressed('P') { app.is_paused = true }
 }
 
 // None of the flight's keys does anything here, so a late press can't skip the roll call.

@@ -9,9 +9,15 @@ const left = "\x1b[D"
 
 type Game { app: App, session: ui.Session, screen: Text = "" }
 
-fn Game.new(route_number: Int) -> Game {
+fn Game.before_toss(route_number: Int) -> Game {
   var game = Game { app: App.new(route_number), session: ui.Session.new((80, 24)) }
   game.press("")
+  game
+}
+
+fn Game.new(route_number: Int) -> Game {
+  var game = Game.before_toss(route_number)
+  game.press(" ")
   game
 }
 
@@ -128,7 +134,80 @@ test "after the roll call, R flies the same route again and N a new one" {
   game.press("r")
   expect game.app == App.new(-5)
 
+  game.press(" ")
   game.drift_to_end()
   game.press("n")
   expect game.app.route_number > 0 and game.app.journey.distance == 0
+}
+
+test "nothing moves until the toss, and the Space that starts it doesn't change the leader" {
+  var game = Game.before_toss(1)
+  game.wait(5)
+  expect game.screen.contains("Press Space to toss") and not game.screen.contains("…")
+  expect game.app.journey.distance == 0
+
+  game.press(" ")
+  game.wait(5)
+  expect game.app.journey.distance == 5 and game.order() == "ABCDEFGHIJK"
+}
+
+test "P stops the clock and the flight's keys" {
+  var game = Game.new(1)
+  game.wait(3)
+  game.press("p")
+  before = game.app
+  game.press("b\r" + up + left)
+  game.wait(10)
+  expect game.app == before and game.screen.contains("Paused")
+
+  game.press(each("p", " "))
+  game.wait(1)
+  expect game.app.journey.distance == 4
+}
+
+test "the flock waits while the window is too small" {
+  var game = Game.new(1)
+  game.session.resize(each((79, 24), (80, 23), (1, 1)))
+  game.press("")
+  game.wait(10)
+  expect game.app.journey.distance == 0
+
+  game.session.resize((300, 90))
+  game.press("")
+  game.wait(2)
+  expect game.app.journey.distance == 2 and game.screen.contains("▀A▀")
+}
+
+test "Q quits from every screen" {
+  var game = Game.before_toss(1)
+  match each(0..4) {
+    0 => {}
+    1 => game.press(" ")
+    2 => game.session.resize((20, 5))
+    else => {
+      game.press(" ")
+      game.drift_to_end()
+    }
+  }
+
+  game.press("q")
+  expect game.session.has_quit()
+}
+
+test "no mix of keys and waits breaks the screen or loses a cap" (
+  number: Int,
+  steps: List<(u8, u8)>,
+) {
+  var game = Game.new(number)
+  for (choice, ticks) in steps.first_items(12) {
+    events = game.session.active_events()
+    game.session.send_event(events[choice % events.size])
+    if not game.app.is_paused {
+      for _ in 0..ticks { game.app.tick() }
+    }
+
+    game.press("")
+    flying = game.app.journey.flock.flying.size
+    expect game.screen.contains("Roll call") or game.screen.contains(" {flying} aloft")
+  }
 }

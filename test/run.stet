@@ -25,13 +25,14 @@ fn main() {
     input_permit: exec.any_input(),
   }
 
-  // To pass arguments, write "{program} ARG" in place of `program`.
   :started(child) = exec.start(program, options) else panic("it didn't start")
   terminal = Exec.stream(child, :input) else panic("it has no terminal")
   var screen = tui.Pane.new(80, 24, 0)
+  wait_for(terminal, edit screen, "Press Space to toss")
+  terminal.add(" ".bytes)
   wait_for(terminal, edit screen, "▀A▀")
   terminal.add(" ".bytes)
-  wait_for(terminal, edit screen, "≈")
+  wait_for(terminal, edit screen, "takes the lead")
   terminal.add("q".bytes)
 
   // Read to the end, since it can't end while the terminal's buffer is full.
