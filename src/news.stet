@@ -22,13 +22,24 @@ fn newly_in(air: Air, before: Journey, after: Journey) -> Cap? {
   newly(before, after, (flier, journey) => flier.air(journey.route, journey.distance) == air)
 }
 
+fn advice(flier: Cap, journey: Journey) -> Text {
+  can_drop_back =
+    journey.flock.place_of(flier.graduate) is some(place) and not journey.flock.is_at_back(place)
+  if can_drop_back { return "Press {flier.graduate.initial} to call them back." }
+  if journey.flock.flying.size > 1 {
+    "Fly wide and level to let them rest."
+  } else {
+    "And all alone."
+  }
+}
+
 fn warning(before: Journey, after: Journey) -> Text? {
   if newly_in(:steeple, before, after) is some(flier) {
     return "BONG! {flier.graduate.first_name} has found a steeple."
   }
 
   if newly(before, after, (flier, _) => flier.condition() == :fading) is some(flier) {
-    return "{flier.graduate.first_name} is nearly spent! Press {flier.graduate.initial} to call them back."
+    return "{flier.graduate.first_name} is nearly spent! {advice(flier, after)}"
   }
 
   flier = try newly_in(:squall, before, after)
@@ -43,7 +54,8 @@ fn chatter(before: Journey, after: Journey) -> Text? {
   leader = try after.flock.flying.first()
   name = leader.graduate.first_name
   if leader.graduate != before.flock.flying[0].graduate { return "{name} takes the lead." }
-  if leader.condition() == :tired and before.flock.flying[0].condition() == :fresh {
+  has_tired = leader.condition() == :tired and before.flock.flying[0].condition() == :fresh
+  if has_tired and after.flock.flying.size > 1 {
     return "{name} is tiring at the front. Space brings up a new leader."
   }
 

@@ -38,3 +38,9 @@ test "a farewell isn't interrupted by chatter, and goes when it's been read" {
   ticker.tick()
   expect ticker.story is none
 }
+
+test "the player isn't told to call back a cap that's at the back already" {
+  journey = Journey.new(1)
+  expect advice(journey.flock.flying[8], journey) == "Press I to call them back."
+  expect advice(journey.flock.flying[9], journey) == "Fly wide and level to let them rest."
+}

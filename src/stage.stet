@@ -9,6 +9,8 @@ pub const rows = levels - ground
 
 // Past this column the town gives way to a beach, with the sea behind it.
 pub const shore = route.length + 5
+pub const sea_level = -1
+const sand: Color = :rgb(236, 212, 150)
 const sea: Color = :rgb(96, 170, 214)
 
 // The leader's column on the screen. The whole flock fits to its left.
@@ -42,7 +44,9 @@ pub fn Stage.daylight(self, level: Int) -> Color {
 }
 
 pub fn Stage.backdrop(self, column: Int, level: Int) -> Color {
-  if level == ground + 1 and column >= shore { return sea }
+  if column >= shore and level < 0 {
+    return if level == sea_level { sea } else { sand }
+  }
 
   match @route.air_at(column, level) {
     :calm => @daylight(level)

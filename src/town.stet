@@ -1,14 +1,13 @@
 // Draws the ground: the rooftops, the statues and the beach at Cape Gown.
 import extra/tui { Color, Frame, Style }
 import ./route
-import ./stage { Stage, ground, scatter, shore }
+import ./stage { Stage, ground, scatter, sea_level, shore }
 import ./statue { Statue }
 
 // A cap that has settled sits at this level, on its statue's head.
 pub const perch_level = 1
 
 const grass: Color = :rgb(92, 146, 84)
-const sand: Color = :rgb(236, 212, 150)
 const foam: Color = :rgb(214, 236, 250)
 const bronze: Color = :rgb(22, 92, 80)
 const granite: Color = :rgb(206, 204, 198)
@@ -49,13 +48,10 @@ fn is_near_statue(column: Int) -> Bool {
 }
 
 fn draw_ground(edit frame: Frame, stage: Stage, column: Int) {
-  is_beach = column >= shore
-  stage.put(edit frame, column, ground, " ", Style {
-    background: if is_beach { sand } else { grass },
-  })
-
-  if is_beach and scatter(column, 4) == 0 {
-    stage.sketch(edit frame, column, ground + 1, "~", foam)
+  if column < shore {
+    stage.put(edit frame, column, ground, " ", Style { background: grass })
+  } else if scatter(column, 4) == 0 {
+    stage.sketch(edit frame, column, sea_level, "~", foam)
   }
 }
 
