@@ -69,6 +69,13 @@ spec fn is_rightful_leader(graduate: Graduate, before: [Cap]) -> Bool {
   }
 }
 
+// Whether every cap that has a new place is in rough air.
+spec fn is_rough_where_changed(flying: [Cap], before: [Cap]) -> Bool {
+  flying.size <= before.size and every place in 0..flying.size {
+    flying[place] == before[place] or flying[place].rough_ticks > 0
+  }
+}
+
 // Sends the cap in this place to the last row, and moves the rest of its wing up. A cap that's
 // there already stays put.
 pub fn Flock.call_back(edit self, place: Size) -> Size {
@@ -82,11 +89,7 @@ pub fn Flock.call_back(edit self, place: Size) -> Size {
   claim @flying[result].graduate == (old @flying)[place].graduate
   claim @flying[result].strength == (old @flying)[place].strength
 
-  // Every cap that has a new place is in rough air.
-  claim @flying.size == (old @flying).size
-  claim every now in 0..@flying.size {
-    @flying[now] == (old @flying)[now] or @flying[now].rough_ticks > 0
-  }
+  claim @flying.size == (old @flying).size and is_rough_where_changed(@flying, old @flying)
 
   if @is_at_back(place) { return place }
 
@@ -144,6 +147,8 @@ spec fn has_paid(cap: Cap, before: Cap, flock: [Cap], route: Route, distance: In
 fn Flock.settle(edit self, place: Size, distance: Int) {
   require place < @flying.size and @flying[place].strength == 0
   require distance <= statue.last_column
+  claim if place == 0 and @flying.size > 0 { is_rightful_leader(@flying[0].graduate, old @flying) }
+  claim is_rough_where_changed(@flying, old @flying)
 
   at = @call_back(place)
 
@@ -158,6 +163,7 @@ fn Flock.settle(edit self, place: Size, distance: Int) {
 pub fn Flock.settle_exhausted(edit self, distance: Int) {
   require distance <= statue.last_column
   claim every cap in @flying { cap.strength > 0 }
+  claim is_rough_where_changed(@flying, old @flying)
 
   while @flying.find_where(cap => cap.strength == 0) is some(place) { @settle(place, distance) }
 }

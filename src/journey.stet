@@ -25,6 +25,8 @@ pub type Journey {
 }
   // Nobody is made to fly on with no strength left.
   claim every cap in @flock.flying { cap.strength > 0 }
+  // The journey doesn't end early: any cap that's still flying then has reached Cape Gown.
+  claim @landing_ticks == 0 or @distance == route.length or @flock.flying.is_empty()
 
 // Some slept better than others the night before.
 fn starting_strength(edit rng: random.Rng) -> Strength {

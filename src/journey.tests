@@ -2,6 +2,15 @@ import ./pilot
 
 fn Journey.arrivals(self) -> Int { @roll_call().count(((_, landing)) => landing == :cape_gown) }
 
+test "any route can be flown to its end without touching a steeple or a squall" (number: Int) {
+  journey = pilot.play(number, (edit flown) => {
+    pilot.fly_well(edit flown)
+    expect flown.flock.flying.all(cap => cap.air(flown.route, flown.distance) == :calm)
+  })
+
+  expect journey.arrivals() > 0
+}
+
 test "a careful player touches nothing, and brings the whole class home" {
   journey = pilot.play(each(1..=20), (edit flown) => {
     pilot.fly_well(edit flown)
