@@ -12,3 +12,13 @@
 5. An exhausted cap settles on a statue, and a cap with strength left never does.
 6. The journey always ends, and the roll call names everyone in the class exactly once.
 7. Every route can be flown without touching a steeple or a squall.
+
+## Other rules
+- When a cap is called back, those behind it on its wing each move up a row. If the other wing is longer, it then trades with that wing's last cap.
+- Calling a cap that's in the last row already does nothing, and Enter passes over that row.
+- Everyone whose place changed is in rough air for 1.6 seconds. Another change starts that time again.
+- A steeple or a squall costs strength for as long as a cap's crown is in it, and a squall also blows the cap about. Neither stops the flock.
+- An exhausted cap takes the first statue that isn't behind it, and never rejoins. Several can share a statue. The last statue, the Registrar, doesn't count as reaching Cape Gown.
+- The route's number also decides how much strength each cap starts with, which is at least three quarters.
+- A wing flattens against the top or bottom of the sky.
+- The game waits while the window is too small. Quitting in flight skips the roll call, and nothing is saved.
