@@ -23,7 +23,9 @@ pub type Flock { pub readonly flying: List<Cap>, pub readonly settled: List<Sett
   claim every each in @settled { each.cap.strength == 0 }
 
 // The class takes off in alphabetical order.
-pub fn Flock.new(shape: Formation, strengths: [Strength; class_size]) -> Flock {
+pub fn Flock.new(shape: Formation, strengths: [Strength]) -> Flock {
+  require strengths.size == class_size
+
   flying = List.filled_by(class_size, place => Cap {
     graduate: Graduate.all[place],
     strength: strengths[place],

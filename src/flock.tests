@@ -1,9 +1,6 @@
-import arrays
 import ./route { Passage }
 
-fn flock_with(strengths: [Strength; class_size]) -> Flock {
-  Flock.new(Formation.new(800), strengths)
-}
+fn flock_with(strengths: [Strength]) -> Flock { Flock.new(Formation.new(800), strengths) }
 
 fn fresh_flock() -> Flock { flock_with([20_000; class_size]) }
 
@@ -113,7 +110,7 @@ test "a cap crosses over if the last row is on the other wing" {
 }
 
 test "any caps can wear out together, even the whole class" (is_exhausted: [Bool; class_size]) {
-  var flock = flock_with(arrays.map(is_exhausted, is_out => if is_out { 0 } else { 9 }))
+  var flock = flock_with(is_exhausted.map(is_out => if is_out { 0 } else { 9 }))
   flock.settle_exhausted(statue.last_column)
   for graduate in Graduate.all {
     expect (flock.place_of(graduate) is none) == is_exhausted[Int(graduate)]

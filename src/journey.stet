@@ -1,5 +1,4 @@
 // One migration, from the toss to the roll call. It knows nothing of the screen or the clock.
-import arrays
 import random
 import ./cap { Strength, full_strength }
 import ./class { Graduate, class_size }
@@ -38,7 +37,7 @@ fn starting_strength(edit rng: random.Rng) -> Strength {
 pub fn Journey.new(number: Int) -> Journey {
   var rng = random.new(number)
   shape = Formation.new(sky.levels / 2 * sky.cell)
-  strengths = arrays.map(Graduate.all, _ => starting_strength(edit rng))
+  strengths = Graduate.all.map(_ => starting_strength(edit rng))
   Journey { route: Route.new(edit rng), shape, flock: Flock.new(shape, strengths) }
 }
 
