@@ -71,10 +71,11 @@ spec fn is_rightful_leader(graduate: Graduate, before: [Cap]) -> Bool {
   }
 }
 
-// Whether every cap that has a new place is in rough air.
+// Whether every cap that has a new place has all 16 ticks of rough air ahead of it, however many it
+// had left. The number is the rule's, so that a change to `rough_spell` can't change both.
 spec fn is_rough_where_changed(flying: [Cap], before: [Cap]) -> Bool {
   flying.size <= before.size and every place in 0..flying.size {
-    flying[place] == before[place] or flying[place].rough_ticks > 0
+    flying[place] == before[place] or flying[place].rough_ticks == 16
   }
 }
 
@@ -122,6 +123,14 @@ pub fn Flock.fly(edit self, shape: Formation, route: Route, distance: Int) {
   claim @flying.size == (old @flying).size
   claim every place in 0..@flying.size {
     has_paid(@flying[place], (old @flying)[place], @flying, route, distance)
+  }
+
+  // Rough air is never free, even in a squall or a steeple, and those aren't free either.
+  claim every place, cap in @flying {
+    extra = cap.effort - wake.effort(cap.position, @flying.map(other => other.position))
+    air = cap.air(route, distance)
+    (if (old @flying)[place].rough_ticks > 0 { extra > air.toll })
+      and (if air != :calm { extra > 0 })
   }
 
   var moved = @flying

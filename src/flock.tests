@@ -73,6 +73,33 @@ test "the formation is smooth again soon after any change of places" {
   expect changed.in_rough_air().is_empty() and changed.efforts() == steady.efforts()
 }
 
+// The two caps in the last row get the same shelter, so only the rough air can tell them apart.
+test "rough air costs 30 a tick, for 16 ticks" {
+  var flock = fresh_flock()
+  flock.flying[9].rough_ticks = rough_spell
+  for ticks in 1..=20 {
+    flock.cruise(1)
+    expect flock.flying[10].strength - flock.flying[9].strength == 30 * min(ticks, 16)
+  }
+}
+
+test "a change of places leaves the flock weaker than if it had flown on" {
+  var steady = fresh_flock(), changed = fresh_flock()
+  _ = changed.call_back(each(0..9))
+  steady.cruise(20)
+  changed.cruise(20)
+  expect changed.flying.sum(cap => cap.strength) < steady.flying.sum(cap => cap.strength)
+}
+
+test "a second change starts the rough air again, for those that it moves" {
+  var flock = fresh_flock()
+  _ = flock.call_back(5)
+  flock.cruise(10)
+  _ = flock.call_back(7)
+  expect flock.order() == "ABCDEHGFIJK"
+  expect flock.flying.map(cap => Int(cap.rough_ticks)) == [0, 0, 0, 0, 0, 6, 0, 16, 0, 16, 0]
+}
+
 test "a steeple or a squall only hurts the caps that are in it" {
   var flock = fresh_flock()
   route = Route { passages: [Passage { floor: 4, roof: 13 }] }

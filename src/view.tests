@@ -83,6 +83,18 @@ test "Space relieves the leader, a letter calls its cap, and Enter calls the mos
   expect game.app.journey.flock.place_of(leader) is some(9) | some(10)
 }
 
+test "rough air lasts 1.6 seconds by the clock" {
+  var game = Game.new(1)
+  game.press(" ")
+  for _ in 0..80 {
+    expect game.app.journey.flock.flying[0].rough_ticks > 0
+    game.session.advance(20ms)
+    game.press("")
+  }
+
+  expect game.app.journey.flock.flying[0].rough_ticks == 0
+}
+
 test "each steeple's tip is drawn at its own level, and there are no others" {
   var game = Game.new(each(1..=3))
   while game.app.journey.is_flying() {
