@@ -3,6 +3,7 @@ import ./cap { Cap, Strength, full_strength, rough_spell, rough_toll }
 import ./class { Graduate, class_size }
 import ./formation { Formation, row_of }
 import ./route { Route }
+import ./sky { Position, cell }
 import ./statue { Statue }
 import ./wake
 
@@ -36,17 +37,34 @@ pub fn Flock.new(shape: Formation, strengths: [Strength]) -> Flock {
 }
 
 pub fn Flock.place_of(self, graduate: Graduate) -> Size? {
+  claim (result is none) == @settled.any(each => each.cap.graduate == graduate)
+  claim if result is some(place) { place < @flying.size and @flying[place].graduate == graduate }
+
   @flying.find_where(cap => cap.graduate == graduate)
+}
+
+// Whether any cap has a place farther back. The leader has a row to itself, and each row after that
+// is an odd place and the even one that follows it.
+spec fn has_row_behind(place: Int, flying: [Cap]) -> Bool {
+  place + (if place % 2 == 1 { 2 } else { 1 }) < flying.size
 }
 
 pub fn Flock.is_at_back(self, place: Size) -> Bool {
   require place < @flying.size
+  claim result == not has_row_behind(place, @flying)
 
   row_of(place) == row_of(@flying.size - 1)
 }
 
 // The place of the weakest cap that isn't at the back already.
 pub fn Flock.most_tired(self) -> Size? {
+  claim (result is none) == (@flying.size <= 1)
+  claim if result is some(place) {
+    has_row_behind(place, @flying) and every other, cap in @flying {
+      if has_row_behind(other, @flying) { @flying[place].strength <= cap.strength }
+    }
+  }
+
   ahead = @flying[..max(2 * row_of(max(@flying.size - 1, 0)) - 1, 0)]
   ahead.find_min_by(cap => cap.strength)
 }
@@ -79,6 +97,15 @@ spec fn is_rough_where_changed(flying: [Cap], before: [Cap]) -> Bool {
   }
 }
 
+// Whether each of these caps was flying before, at the same spot and with the same strength.
+spec fn is_unmoved(flying: [Cap], before: [Cap]) -> Bool {
+  every cap in flying {
+    any was in before {
+      was.graduate == cap.graduate and was.position == cap.position and was.strength == cap.strength
+    }
+  }
+}
+
 // Sends the cap in this place to the last row, and moves the rest of its wing up. A cap that's
 // there already stays put.
 pub fn Flock.call_back(edit self, place: Size) -> Size {
@@ -92,7 +119,14 @@ pub fn Flock.call_back(edit self, place: Size) -> Size {
   claim @flying[result].graduate == (old @flying)[place].graduate
   claim @flying[result].strength == (old @flying)[place].strength
 
+  // Nobody ahead of it is disturbed, and nobody at all if it's at the back already.
+  claim every ahead in 0..place { @flying[ahead] == (old @flying)[ahead] }
+  claim if not has_row_behind(place, old @flying) { self == old self }
+
   claim @flying.size == (old @flying).size and is_rough_where_changed(@flying, old @flying)
+
+  // Nobody jumps to their new place. They still have to fly there.
+  claim is_unmoved(@flying, old @flying)
 
   if @is_at_back(place) { return place }
 
@@ -133,6 +167,8 @@ pub fn Flock.fly(edit self, shape: Formation, route: Route, distance: Int) {
       and (if air != :calm { extra > 0 })
   }
 
+  claim every place, cap in @flying { is_one_step(cap.position, (old @flying)[place].position) }
+
   var moved = @flying
   for place in 0..moved.size {
     moved[place].drift(shape, place, moved[place].gust(route, distance))
@@ -141,6 +177,12 @@ pub fn Flock.fly(edit self, shape: Formation, route: Route, distance: Int) {
   positions = moved.map(cap => cap.position)
   for edit cap in moved { cap.tire(positions, cap.air(route, distance)) }
   @flying = moved
+}
+
+// In one tick, no cap moves more than a cell and a quarter along the V, or a cell up or down.
+spec fn is_one_step(position: Position, before: Position) -> Bool {
+  (position.setback - before.setback).abs() <= cell + cell / 4
+    and (position.altitude - before.altitude).abs() <= cell
 }
 
 // A cap's effort comes from its real position among the others, and from the air there. That's all
@@ -159,7 +201,7 @@ fn Flock.settle(edit self, place: Size, distance: Int) {
   require place < @flying.size and @flying[place].strength == 0
   require distance <= statue.last_column
   claim if place == 0 and @flying.size > 0 { is_rightful_leader(@flying[0].graduate, old @flying) }
-  claim is_rough_where_changed(@flying, old @flying)
+  claim is_rough_where_changed(@flying, old @flying) and is_unmoved(@flying, old @flying)
 
   at = @call_back(place)
 
@@ -174,7 +216,7 @@ fn Flock.settle(edit self, place: Size, distance: Int) {
 pub fn Flock.settle_exhausted(edit self, distance: Int) {
   require distance <= statue.last_column
   claim every cap in @flying { cap.strength > 0 }
-  claim is_rough_where_changed(@flying, old @flying)
+  claim is_rough_where_changed(@flying, old @flying) and is_unmoved(@flying, old @flying)
 
   while @flying.find_where(cap => cap.strength == 0) is some(place) { @settle(place, distance) }
 }

@@ -6,6 +6,13 @@ fn fresh_flock() -> Flock { flock_with([20_000; class_size]) }
 
 fn initials(caps: [Cap]) -> Text { caps.map(cap => "{cap.graduate.initial}").join("") }
 
+// The first caps of the class, in alphabetical order. The rest have settled.
+fn flock_of(size: Size) -> Flock {
+  var flock = flock_with(List.filled_by(class_size, place => if place < size { 20_000 } else { 0 }))
+  for place in reverse size..class_size { flock.settle(place, 0) }
+  flock
+}
+
 fn Flock.order(self) -> Text { initials(@flying) }
 
 fn Flock.in_rough_air(self) -> Text { initials(@flying.filter(cap => cap.rough_ticks > 0)) }
@@ -41,6 +48,58 @@ test "the most tired cap is looked for ahead of the last row" {
   expect flock.most_tired() == flock.place_of(:ines)
 }
 
+test "in a flock of any size, only the last row is passed over for the most tired cap" {
+  (size, last_row) =
+    each((2, 1), (3, 1), (4, 3), (5, 3), (6, 5), (7, 5), (8, 7), (9, 7), (10, 9), (11, 9))
+  weakest = each(0..last_row)
+  var flock = flock_of(size)
+  flock.flying[weakest].strength = 5
+  for place in last_row..size { flock.flying[place].strength = 1 }
+  expect flock.most_tired() == weakest
+}
+
+// The rule for calling a cap back, on a leader and two wings that are each listed from the front.
+data Wings { leader: Graduate, wings: [List<Graduate>; 2] }
+
+fn Flock.wings(self) -> Wings {
+  var wings = [List<Graduate>(), List<Graduate>()]
+  for index, cap in @flying[1..] { wings[index % 2].push(cap.graduate) }
+  Wings { leader: @flying[0].graduate, wings }
+}
+
+fn Wings.call_back(edit self, called: Graduate, is_lower_stronger: Bool) {
+  if @wings[0].is_empty() { return }
+
+  side = if @wings[1].has(called) or (called == @leader and is_lower_stronger) { 1 } else { 0 }
+  if called == @leader {
+    @leader = @wings[side].remove(0)
+  } else {
+    @wings[side].retain(other => other != called)
+  }
+
+  @wings[side].push(called)
+  rows = @wings[side].size
+  if @wings[1 - side].size > rows {
+    @wings[side][rows - 1] = replace(edit @wings[1 - side][rows], called)
+  }
+}
+
+test "in a flock of any size, the wing moves up, and just those that change places feel it" {
+  size = each(1..=class_size)
+  called = Graduate.all[each(0..size)]
+  is_lower_stronger = size > 2 and each(false, true)
+  var flock = flock_of(size)
+  if is_lower_stronger { flock.flying[2].strength += 1 }
+
+  var model = flock.wings()
+  model.call_back(called, is_lower_stronger)
+  _ = flock.call_back(Int(called))
+  expect flock.wings() == model
+  for place, cap in flock.flying {
+    expect (cap.rough_ticks > 0) == (cap.graduate != Graduate.all[place])
+  }
+}
+
 const open_route = Route { passages: [] }
 
 fn Flock.cruise(edit self, ticks: Int) {
@@ -71,6 +130,31 @@ test "the formation is smooth again soon after any change of places" {
   changed.cruise(3)
   steady.cruise(1)
   expect changed.in_rough_air().is_empty() and changed.efforts() == steady.efforts()
+}
+
+fn Flock.cap_of(self, graduate: Graduate) -> Cap {
+  @flying.first_where(cap => cap.graduate == graduate) else panic("that cap has settled")
+}
+
+test "in a flock of any size, caps stay where they are when called, and then fly to their places" {
+  size = each(1..=class_size)
+  before = flock_of(size)
+  var flock = copy before
+  _ = flock.call_back(each(0..size))
+  for cap in before.flying { expect flock.cap_of(cap.graduate).position == cap.position }
+
+  flock.cruise(20)
+  expect flock.flying.map(cap => cap.position) == before.flying.map(cap => cap.position)
+}
+
+test "a leader that drops back slips between the wings, and only then moves out" {
+  var flock = fresh_flock()
+  _ = flock.call_back(0)
+  flock.cruise(10)
+  expect flock.cap_of(:ada).position == Position { setback: 1250, altitude: 800 }
+
+  flock.cruise(1)
+  expect flock.cap_of(:ada).position == Position { setback: 1375, altitude: 880 }
 }
 
 // The two caps in the last row get the same shelter, so only the rough air can tell them apart.
