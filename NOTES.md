@@ -2,6 +2,7 @@
 
 ## Open questions
 - SPEC.md doesn't say who takes over when the two caps behind the leader are equally strong. For now it's the one on the upper wing.
+- Nor does it say who leads if the leader and the whole next row wear out in the same tick. For now they leave one at a time from the front, so the lead passes down the upper wing, even if the cap across from that one is stronger.
 - It says that flying behind a neighbor "saves" strength. For now a cap that's sheltered by enough neighbors also slowly gets strength back, so that calling one to the back feels worth it.
 
 ## Rules that must always hold

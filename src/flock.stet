@@ -22,6 +22,10 @@ pub type Flock { pub readonly flying: List<Cap>, pub readonly settled: List<Sett
   }
   // Only exhausted caps settle.
   claim every each in @settled { each.cap.strength == 0 }
+  // Each took the first statue that wasn't behind it.
+  claim every each in @settled {
+    each.statue.is_next_from(each.distance - sky.nearest_cell(each.cap.position.setback))
+  }
 
 // The class takes off in alphabetical order.
 pub fn Flock.new(shape: Formation, strengths: [Strength]) -> Flock {
@@ -81,10 +85,11 @@ fn successor(flying: [Cap]) -> Size {
   if flying.size > 2 and flying[2].strength > flying[1].strength { 2 } else { 1 }
 }
 
-// Whether this graduate was in the row behind the leader, and no cap in that row was stronger.
-spec fn is_rightful_leader(graduate: Graduate, before: [Cap]) -> Bool {
+// Whether this cap was in the row behind the leader, and no cap in that row was stronger.
+spec fn is_rightful_leader(cap: Cap, before: [Cap]) -> Bool {
   any next in 1..min(3, before.size) {
-    before[next].graduate == graduate
+    before[next].graduate == cap.graduate
+      and before[next].strength == cap.strength
       and every rival in 1..min(3, before.size) { before[rival].strength <= before[next].strength }
   }
 }
@@ -112,7 +117,7 @@ pub fn Flock.call_back(edit self, place: Size) -> Size {
   require place < @flying.size
 
   // When the leader drops back, the strongest cap in the next row takes over.
-  claim if place == 0 and @flying.size > 1 { is_rightful_leader(@flying[0].graduate, old @flying) }
+  claim if place == 0 and @flying.size > 1 { is_rightful_leader(@flying[0], old @flying) }
 
   // The cap that was called ends up in the last row, which is the place that's returned.
   claim result < @flying.size and @is_at_back(result)
@@ -196,12 +201,25 @@ spec fn has_paid(cap: Cap, before: Cap, flock: [Cap], route: Route, distance: In
     and cap.rough_ticks == max(before.rough_ticks - 1, 0)
 }
 
+// Whether nobody has left a statue, and each cap that has joined them was flying on no strength, at
+// the spot and the distance that it's recorded as leaving from.
+spec fn Flock.has_only_lost_exhausted(self, before: Flock, distance: Int) -> Bool {
+  before.settled.is_prefix_of(@settled) and every order in before.settled.size..@settled.size {
+    cap = @settled[order].cap
+    @settled[order].distance == distance and any was in before.flying {
+      was.graduate == cap.graduate and was.position == cap.position and was.strength == 0
+    }
+  }
+}
+
 // An exhausted cap drops back as if it had been called, and then leaves for the next statue.
 fn Flock.settle(edit self, place: Size, distance: Int) {
   require place < @flying.size and @flying[place].strength == 0
   require distance <= statue.last_column
-  claim if place == 0 and @flying.size > 0 { is_rightful_leader(@flying[0].graduate, old @flying) }
+  claim if place == 0 and @flying.size > 0 { is_rightful_leader(@flying[0], old @flying) }
+  claim if place > 0 { @flying.size > 0 and @flying[0] == (old @flying)[0] }
   claim is_rough_where_changed(@flying, old @flying) and is_unmoved(@flying, old @flying)
+  claim @has_only_lost_exhausted(old self, distance)
 
   at = @call_back(place)
 
@@ -213,10 +231,30 @@ fn Flock.settle(edit self, place: Size, distance: Int) {
   @settled.push(Settled { cap, distance, statue: statue.next_from(cap.column(distance)) })
 }
 
+// A leader that has strength left keeps the lead, whoever else wears out. One that hasn't hands
+// over to the strongest in the next row, unless that whole row has worn out with it.
+spec fn is_rightly_led(flying: [Cap], before: [Cap]) -> Bool {
+  if before.size > 0 and before[0].strength > 0 {
+    flying.size > 0 and flying[0] == before[0]
+  } else if any next in 1..min(3, before.size) { before[next].strength > 0 } {
+    flying.size > 0 and is_rightful_leader(flying[0], before)
+  } else {
+    true
+  }
+}
+
+// Caps that wear out together leave one at a time, from the front.
 pub fn Flock.settle_exhausted(edit self, distance: Int) {
   require distance <= statue.last_column
   claim every cap in @flying { cap.strength > 0 }
   claim is_rough_where_changed(@flying, old @flying) and is_unmoved(@flying, old @flying)
+  claim @has_only_lost_exhausted(old self, distance)
 
-  while @flying.find_where(cap => cap.strength == 0) is some(place) { @settle(place, distance) }
+  claim is_rightly_led(@flying, old @flying)
+
+  while @flying.find_where(cap => cap.strength == 0) is some(place) {
+    invariant @flying == old @flying or is_rightly_led(@flying, old @flying)
+
+    @settle(place, distance)
+  }
 }

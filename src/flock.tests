@@ -206,6 +206,19 @@ test "an exhausted leader hands over to the strongest behind it, and makes for t
   expect flock.settled.map(each => (each.cap.graduate, each.statue)) == [(:ada, :donor)]
 }
 
+test "a cap that wears out with the leader leaves the lead to the one beside it" {
+  var flock = flock_with([0, 0, 5, 9, 9, 9, 9, 9, 9, 9, 9])
+  flock.settle_exhausted(0)
+  expect flock.flying[0].graduate == :cleo
+}
+
+// Bo wins the tie with Cleo, which brings Dev up beside her before Esme has moved.
+test "if the whole next row wears out with the leader, the lead passes down the upper wing" {
+  var flock = flock_with([0, 0, 0, 5, 6, 9, 9, 9, 9, 9, 9])
+  flock.settle_exhausted(0)
+  expect flock.order() == "DFEHGJIK"
+}
+
 test "the last row closes up behind a cap that leaves it" {
   var flock = flock_with([9, 9, 9, 9, 9, 9, 9, 9, 9, 0, 9])
   flock.settle_exhausted(100)

@@ -28,10 +28,14 @@ pub fn Statue.column(self) -> Int { (Int(self) + 1) * spacing }
 
 pub const last_column = Statue.registrar.column()
 
-// The first statue that isn't behind this column.
+// Whether this is the first statue that isn't behind this column.
+pub spec fn Statue.is_next_from(self, column: Int) -> Bool {
+  @column() >= column and every other: Statue { not (column <= other.column() < @column()) }
+}
+
 pub fn next_from(column: Int) -> Statue {
   require column <= last_column
-  claim result.column() >= column
+  claim result.is_next_from(column)
 
   Statue.all[max(column - 1, 0) / spacing]
 }
