@@ -20,6 +20,7 @@ const sidestep_rate = 80
 
 pub type Strength = Int where 0 <= it <= full_strength
 type RoughTicks = Int where 0 <= it <= rough_spell
+type Gust = Int where -cell <= it <= cell
 
 pub data Cap {
   graduate: Graduate,
@@ -38,16 +39,16 @@ pub fn Cap.condition(self) -> Condition {
 }
 
 // The column of the route that it's over, when the point of the formation is at `distance`.
-pub fn Cap.column(self, distance: Int) -> Int { distance - sky.nearest_cell(@position.setback) }
+pub fn Cap.column(self, distance: Size) -> Int { distance - sky.nearest_cell(@position.setback) }
 
 pub fn Cap.level(self) -> Int { sky.nearest_cell(@position.altitude) }
 
-pub fn Cap.air(self, route: Route, distance: Int) -> Air {
+pub fn Cap.air(self, route: Route, distance: Size) -> Air {
   route.air_at(@column(distance), @level())
 }
 
 // Flies toward this place in the formation, unless a gust has other ideas.
-pub fn Cap.drift(edit self, shape: Formation, place: Place, gust: Int) {
+pub fn Cap.drift(edit self, shape: Formation, place: Place, gust: Gust) {
   station = shape.station(place)
 
   // With far to go, it slips back between the wings and not through its classmates.
@@ -61,7 +62,7 @@ pub fn Cap.drift(edit self, shape: Formation, place: Place, gust: Int) {
 }
 
 // How far the air is pushing this cap up, or down if it's negative.
-pub fn Cap.gust(self, route: Route, distance: Int) -> Int {
+pub fn Cap.gust(self, route: Route, distance: Size) -> Gust {
   if @air(route, distance) is not :squall { return 0 }
   if @column(distance).floor_mod(4) < 2 { cell } else { -cell }
 }

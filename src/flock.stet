@@ -8,7 +8,7 @@ import ./statue { Statue }
 import ./wake
 
 // A cap that wore out when the point of the formation was at `distance`.
-pub data Settled { cap: Cap, distance: Int, statue: Statue }
+pub data Settled { cap: Cap, distance: Size, statue: Statue }
 
 // A cap's place in the formation is its index in `flying`, so a place can't hold two. `settled` is
 // in the order that they wore out.
@@ -23,9 +23,7 @@ pub type Flock { pub readonly flying: List<Cap>, pub readonly settled: List<Sett
   // Only exhausted caps settle.
   claim every each in @settled { each.cap.strength == 0 }
   // Each took the first statue that wasn't behind it.
-  claim every each in @settled {
-    each.statue.is_next_from(each.distance - sky.nearest_cell(each.cap.position.setback))
-  }
+  claim every each in @settled { each.statue.is_next_from(each.cap.column(each.distance)) }
 
 // The class takes off in alphabetical order.
 pub fn Flock.new(shape: Formation, strengths: [Strength]) -> Flock {
@@ -75,6 +73,8 @@ pub fn Flock.most_tired(self) -> Size? {
 
 // This is the only way that a cap changes places, so none can do it without the rough air.
 fn trade(edit flying: List<Cap>, one: Size, other: Size) {
+  require one < flying.size and other < flying.size
+
   flying.swap(one, other)
   flying[one].rough_ticks = rough_spell
   flying[other].rough_ticks = rough_spell
@@ -158,7 +158,7 @@ pub fn Flock.call_back(edit self, place: Size) -> Size {
 }
 
 // Moves every cap for one tick, and then charges each for where it really is.
-pub fn Flock.fly(edit self, shape: Formation, route: Route, distance: Int) {
+pub fn Flock.fly(edit self, shape: Formation, route: Route, distance: Size) {
   claim @flying.size == (old @flying).size
   claim every place in 0..@flying.size {
     has_paid(@flying[place], (old @flying)[place], @flying, route, distance)
@@ -192,7 +192,7 @@ spec fn is_one_step(position: Position, before: Position) -> Bool {
 
 // A cap's effort comes from its real position among the others, and from the air there. That's all
 // that changes its strength, and its time in rough air runs down.
-spec fn has_paid(cap: Cap, before: Cap, flock: [Cap], route: Route, distance: Int) -> Bool {
+spec fn has_paid(cap: Cap, before: Cap, flock: [Cap], route: Route, distance: Size) -> Bool {
   rough = if before.rough_ticks > 0 { rough_toll } else { 0 }
   calm = wake.effort(cap.position, flock.map(other => other.position))
   cap.graduate == before.graduate
@@ -203,7 +203,7 @@ spec fn has_paid(cap: Cap, before: Cap, flock: [Cap], route: Route, distance: In
 
 // Whether nobody has left a statue, and each cap that has joined them was flying on no strength, at
 // the spot and the distance that it's recorded as leaving from.
-spec fn Flock.has_only_lost_exhausted(self, before: Flock, distance: Int) -> Bool {
+spec fn Flock.has_only_lost_exhausted(self, before: Flock, distance: Size) -> Bool {
   before.settled.is_prefix_of(@settled) and every order in before.settled.size..@settled.size {
     cap = @settled[order].cap
     @settled[order].distance == distance and any was in before.flying {
@@ -213,7 +213,7 @@ spec fn Flock.has_only_lost_exhausted(self, before: Flock, distance: Int) -> Boo
 }
 
 // An exhausted cap drops back as if it had been called, and then leaves for the next statue.
-fn Flock.settle(edit self, place: Size, distance: Int) {
+fn Flock.settle(edit self, place: Size, distance: Size) {
   require place < @flying.size and @flying[place].strength == 0
   require distance <= statue.last_column
   claim if place == 0 and @flying.size > 0 { is_rightful_leader(@flying[0], old @flying) }
@@ -244,7 +244,7 @@ spec fn is_rightly_led(flying: [Cap], before: [Cap]) -> Bool {
 }
 
 // Caps that wear out together leave one at a time, from the front.
-pub fn Flock.settle_exhausted(edit self, distance: Int) {
+pub fn Flock.settle_exhausted(edit self, distance: Size) {
   require distance <= statue.last_column
   claim every cap in @flying { cap.strength > 0 }
   claim is_rough_where_changed(@flying, old @flying) and is_unmoved(@flying, old @flying)

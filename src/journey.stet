@@ -29,12 +29,17 @@ pub type Journey {
 
 // Some slept better than others the night before.
 fn starting_strength(edit rng: random.Rng) -> Strength {
-  claim result > 0
+  claim 4 * result >= 3 * full_strength
 
   full_strength - rng.below(full_strength / 4)
 }
 
 pub fn Journey.new(number: Int) -> Journey {
+  claim never panics
+  claim terminates
+  claim result.distance == 0 and result.is_flying() and result.flock.flying.size == class_size
+  claim every cap in result.flock.flying { 4 * cap.strength >= 3 * full_strength }
+
   var rng = random.new(number)
   shape = Formation.new(sky.levels / 2 * sky.cell)
   strengths = Graduate.all.map(_ => starting_strength(edit rng))
@@ -43,7 +48,12 @@ pub fn Journey.new(number: Int) -> Journey {
 
 pub fn Journey.is_flying(self) -> Bool { @distance < route.length and not @flock.flying.is_empty() }
 
-pub fn Journey.is_over(self) -> Bool { @landing_ticks == landing_time }
+pub fn Journey.is_over(self) -> Bool {
+  // It isn't over while anyone is still on the way.
+  claim if result { @distance == route.length or @flock.flying.is_empty() }
+
+  @landing_ticks == landing_time
+}
 
 // Whether a cap that has worn out is still gliding toward a statue that's ahead.
 fn Journey.is_gliding(self) -> Bool {
@@ -52,6 +62,8 @@ fn Journey.is_gliding(self) -> Bool {
 
 pub fn Journey.call_back(edit self, place: Size) {
   require place < @flock.flying.size
+  claim never panics
+  claim terminates
 
   if @is_flying() { _ = @flock.call_back(place) }
 }
@@ -61,6 +73,10 @@ spec fn Journey.ticks_used(self) -> Int { @distance + @landing_ticks }
 pub fn Journey.tick(edit self) {
   // Both parts of `ticks_used` have a limit, so the journey always ends.
   claim (old self).is_over() or @ticks_used() == (old self).ticks_used() + 1
+
+  // A tick that panicked would be undone, and one that hung would freeze the screen.
+  claim never panics
+  claim terminates
 
   if @is_flying() {
     @distance += 1
@@ -84,6 +100,7 @@ fn Journey.landing_of(self, graduate: Graduate) -> Landing {
 // Where each cap landed, in alphabetical order.
 pub fn Journey.roll_call(self) -> List<(Graduate, Landing)> {
   require @is_over()
+  claim never panics
   claim result.size == class_size
   claim every at, entry in result { entry.0 == Graduate.all[at] and @is_true(entry.0, entry.1) }
 

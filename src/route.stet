@@ -67,10 +67,11 @@ pub fn Route.passage_at(self, column: Int) -> Passage {
 pub fn past_middle(column: Int) -> Int { column.floor_mod(stretch) - stretch / 2 }
 
 // A steeple widens from its tip, and a squall from its foot.
-pub fn steeple_radius(below_tip: Int) -> Int { min((below_tip + 1) / 3, 2) }
+pub fn steeple_radius(below_tip: Size) -> Int { min((below_tip + 1) / 3, 2) }
 fn squall_radius(above_foot: Int) -> Int { min(4 + above_foot, 7) }
 
-pub fn Route.air_at(self, column: Int, level: Int) -> Air {
+// This is inline so that each caller proves that its level can't overflow the arithmetic.
+pub inline fn Route.air_at(self, column: Int, level: Int) -> Air {
   // Every column has at least five clear levels together.
   claim if @passage_at(column).floor <= level < @passage_at(column).roof { result == :calm }
 

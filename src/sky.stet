@@ -25,7 +25,7 @@ pub fn within_sky(altitude: Int) -> Altitude { altitude.clamp(0, ceiling) }
 pub fn approach(from: Int, to: Int, step: Size) -> Int {
   claim min(from, to) <= result <= max(from, to)
 
-  from + (to - from).clamp(-step, step)
+  to.clamp(from.saturating_sub(step), from.saturating_add(step))
 }
 
 expect nearest_cell(149) == 1 and nearest_cell(150) == 2

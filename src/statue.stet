@@ -37,7 +37,7 @@ pub fn next_from(column: Int) -> Statue {
   require column <= last_column
   claim result.is_next_from(column)
 
-  Statue.all[max(column - 1, 0) / spacing]
+  Statue.all[(max(column, 1) - 1) / spacing]
 }
 
 expect next_from(-20) == :founder and next_from(80) == :founder and next_from(81) == :donor

@@ -16,7 +16,7 @@ const slipstream = 40
 // Each cap trails a wake like a boat's, which spreads by a cell for each row of the formation, as
 // the widest V does. The lift is strongest along its two edges, and fades with distance.
 fn lift(position: Position, neighbor: Position) -> Int {
-  claim result >= 0
+  claim 0 <= result <= best_lift
 
   behind = position.setback - neighbor.setback
   if behind <= 0 { return 0 }
@@ -37,6 +37,8 @@ spec fn is_just_behind(position: Position, neighbor: Position) -> Bool {
 // The strength that a cap at this position spends in one tick of calm air. It's negative where
 // enough wakes meet, and the cap rests. `flock` may include the cap itself.
 pub fn effort(position: Position, flock: [Position]) -> Int {
+  claim never panics
+
   // Company never makes flying harder.
   claim result <= full_effort
 
