@@ -23,6 +23,9 @@ pub fn App.new(route_number: Int) -> App {
 }
 
 pub fn App.obey(edit self, command: Command) {
+  claim never panics
+  claim terminates
+
   if not @journey.is_flying() { return }
 
   before = @journey
@@ -43,7 +46,17 @@ pub fn App.obey(edit self, command: Command) {
 
 pub fn App.names_read(self) -> Size { @roll_call_ticks / ticks_per_name }
 
+// This is only for the claim below.
+fn ticked(take journey: Journey) -> Journey {
+  if not journey.is_over() { journey.tick() }
+  journey
+}
+
 pub fn App.tick(edit self) {
+  claim @journey == ticked(old @journey)
+  claim never panics
+  claim terminates
+
   if @journey.is_over() {
     if @names_read() < class_size { @roll_call_ticks += 1 }
     return

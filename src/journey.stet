@@ -46,7 +46,11 @@ pub fn Journey.new(number: Int) -> Journey {
   Journey { route: Route.new(edit rng), shape, flock: Flock.new(shape, strengths) }
 }
 
-pub fn Journey.is_flying(self) -> Bool { @distance < route.length and not @flock.flying.is_empty() }
+pub fn Journey.is_flying(self) -> Bool {
+  claim result == (@distance < statue.last_column and @flock.settled.size < class_size)
+
+  @distance < route.length and not @flock.flying.is_empty()
+}
 
 pub fn Journey.is_over(self) -> Bool {
   // It isn't over while anyone is still on the way.
@@ -60,8 +64,25 @@ fn Journey.is_gliding(self) -> Bool {
   @distance < route.length and @flock.settled.any(each => each.statue.column() > @distance)
 }
 
+// These two are only for claims. They tie each change in a journey to the rules that are proved in
+// flock.stet, so that none of those can be skipped, or given the wrong route or distance.
+fn called_back(take flock: Flock, place: Size) -> Flock {
+  require place < flock.flying.size
+
+  _ = flock.call_back(place)
+  flock
+}
+
+fn flown(take flock: Flock, now: Journey) -> Flock {
+  flock.fly(now.shape, now.route, now.distance)
+  flock.settle_exhausted(now.distance)
+  flock
+}
+
 pub fn Journey.call_back(edit self, place: Size) {
   require place < @flock.flying.size
+  claim @flock == if (old self).is_flying() { called_back(old @flock, place) } else { old @flock }
+  claim @route == old @route and @shape == old @shape and @ticks_used() == (old self).ticks_used()
   claim never panics
   claim terminates
 
@@ -73,6 +94,10 @@ spec fn Journey.ticks_used(self) -> Int { @distance + @landing_ticks }
 pub fn Journey.tick(edit self) {
   // Both parts of `ticks_used` have a limit, so the journey always ends.
   claim (old self).is_over() or @ticks_used() == (old self).ticks_used() + 1
+
+  // The flock pays once for each column, where it is now, and not at all after it has arrived.
+  claim @flock == if (old self).is_flying() { flown(old @flock, self) } else { old @flock }
+  claim @route == old @route and (not (old self).is_flying() or @distance == old @distance + 1)
 
   // A tick that panicked would be undone, and one that hung would freeze the screen.
   claim never panics

@@ -91,6 +91,6 @@ pub fn Ticker.offer(edit self, take story: Story) {
 }
 
 pub fn Ticker.tick(edit self) {
-  @age += 1
+  if @age < reading_ticks { @age += 1 }
   if @age >= reading_ticks { @story = none }
 }
