@@ -37,6 +37,7 @@ fn starting_strength(edit rng: random.Rng) -> Strength {
 pub fn Journey.new(number: Int) -> Journey {
   claim never panics
   claim terminates
+  claim result.route.is_fair()
   claim result.distance == 0 and result.is_flying() and result.flock.flying.size == class_size
   claim every cap in result.flock.flying { 4 * cap.strength >= 3 * full_strength }
 

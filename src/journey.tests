@@ -1,4 +1,6 @@
 import ./pilot
+import ./route { Passage, open_sky }
+import ./sky { Position }
 
 fn Journey.arrivals(self) -> Int { @roll_call().count(((_, landing)) => landing == :cape_gown) }
 
@@ -9,6 +11,53 @@ test "any route can be flown to its end without touching a steeple or a squall" 
   })
 
   expect journey.arrivals() > 0
+}
+
+fn passages_within_reach() -> List<Passage> {
+  var passages = List<Passage>()
+  for floor in 0..=sky.levels {
+    for roof in floor + route.min_gap..=sky.levels { passages.push(Passage { floor, roof }) }
+  }
+
+  passages.filter(passage => passage.is_within_reach())
+}
+
+// Adds this passage to the route, and steers until the pilot would turn to the one after it.
+fn Journey.fly_through(edit self, passage: Passage) {
+  @route.passages.push(passage)
+  while @distance + pilot.lookahead < @route.passages.size * route.stretch {
+    pilot.steer(edit self)
+    @tick()
+    expect @flock.flying.count(cap => cap.air(@route, @distance) == :calm) == class_size
+  }
+}
+
+fn first_meeting(passage: Passage) -> Journey {
+  var journey = Journey.new(1)
+  journey.route.passages.clear()
+  journey.fly_through(open_sky)
+  journey.fly_through(passage)
+  journey
+}
+
+fn Journey.posture(self) -> (Formation, List<Position>) {
+  (@shape, @flock.flying.map(cap => cap.position))
+}
+
+// The flock leaves a passage in the same posture whatever came before it, so pairs of passages
+// cover routes of any length.
+test "a full V can be steered from any passage through any other, and so along every route" {
+  passages = passages_within_reach()
+  expect passages.size == 76
+
+  met = passages.map(passage => first_meeting(passage))
+  for before in met {
+    for index, passage in passages {
+      var journey = copy before
+      journey.fly_through(passage)
+      expect journey.posture() == met[index].posture()
+    }
+  }
 }
 
 test "a careful player touches nothing, and brings the whole class home" {

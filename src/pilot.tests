@@ -3,9 +3,11 @@ import ./journey { Journey }
 import ./route
 import ./sky
 
-// It turns to the next passage once the tail is sure to clear this one.
+// It turns to the next passage this many columns early, when the tail is sure to clear this one.
+pub const lookahead = 3
+
 fn next_passage(journey: Journey) -> route.Passage {
-  journey.route.passage_at(journey.distance + 3)
+  journey.route.passage_at(journey.distance + lookahead)
 }
 
 // Heads for the middle of the next gap, in the widest V that fits it.
@@ -17,7 +19,7 @@ pub fn steer(edit journey: Journey) {
 
   reach = (passage.roof - passage.floor - 1) / 2
   flare = min((reach - 1) * sky.cell / 4, 100)
-  has_tail_passed = route.past_middle(journey.distance + 3) > -12
+  has_tail_passed = route.past_middle(journey.distance + lookahead) > -12
   if journey.shape.spread.flare > flare {
     journey.shape.narrow()
   } else if journey.shape.spread.wider().flare <= flare and has_tail_passed {

@@ -12,7 +12,7 @@ pub const stretch = 40
 const stretch_count = length / stretch
 
 // The tightest V is three levels tall, so this leaves a level to spare on each side.
-const min_gap = 5
+pub const min_gap = 5
 
 // Neither a steeple nor a squall takes more levels than this, which leaves time to get from over
 // one to under the other.
@@ -20,6 +20,9 @@ const max_reach = 10
 
 // The clear levels are `floor..roof`. A steeple fills those below, and a squall those above.
 pub data Passage { floor: Size, roof: Size } where floor + min_gap <= roof <= levels
+
+// A route only has passages like this, and journey.tests flies from each of them to each other.
+pub fn Passage.is_within_reach(self) -> Bool { @floor <= max_reach and levels - @roof <= max_reach }
 
 // `toll` is the extra strength that a cap spends in each tick there.
 pub table Air | toll: Size {
@@ -30,7 +33,7 @@ pub table Air | toll: Size {
 
 pub data Route { passages: List<Passage> }
 
-const open_sky = Passage { floor: 0, roof: levels }
+pub const open_sky = Passage { floor: 0, roof: levels }
 
 // The gaps get narrower toward the south.
 fn random_passage(edit rng: random.Rng, index: Size) -> Passage {
@@ -47,7 +50,15 @@ fn random_passage(edit rng: random.Rng, index: Size) -> Passage {
   Passage { floor, roof }
 }
 
+pub spec fn Route.is_fair(self) -> Bool {
+  @passages.size == stretch_count
+    and @passages[0] == open_sky
+    and every passage in @passages { passage.is_within_reach() }
+}
+
 pub fn Route.new(edit rng: random.Rng) -> Route {
+  claim result.is_fair()
+
   var passages = List<Passage>()
   for index in 0..stretch_count {
     // There's room to get used to the keys at first, and a breather now and then.
