@@ -1,4 +1,7 @@
 // A Session runs the view with no terminal.
+import extra/tui { Color, Frame }
+import ./cap { Cap }
+import ./cells { Cell }
 import ./route
 import ./sky
 
@@ -7,7 +10,7 @@ const down = "\x1b[B"
 const right = "\x1b[C"
 const left = "\x1b[D"
 
-type Game { app: App, session: ui.Session, screen: Text = "" }
+type Game { app: App, session: ui.Session, frame: Frame = Frame.new((0, 0)), screen: Text = "" }
 
 fn Game.before_toss(route_number: Int) -> Game {
   var game = Game { app: App.new(route_number), session: ui.Session.new((80, 24)) }
@@ -23,8 +26,8 @@ fn Game.new(route_number: Int) -> Game {
 
 fn Game.press(edit self, keys: Str) {
   @session.send_keys(keys)
-  frame = @session.render((edit provider) => with ui.View = edit provider { show(edit @app) })
-  @screen = frame.text()
+  @frame = @session.render((edit provider) => with ui.View = edit provider { show(edit @app) })
+  @screen = @frame.text()
 }
 
 fn Game.wait(edit self, ticks: Int) {
@@ -93,6 +96,93 @@ test "rough air lasts 1.6 seconds by the clock" {
   }
 
   expect game.app.journey.flock.flying[0].rough_ticks == 0
+}
+
+// The column and row of the screen where a cap's crown belongs. This doesn't use the game's own
+// arithmetic, which decides both what's drawn and what hurts.
+fn spot_of(flier: Cap) -> (Int, Int) {
+  (25 - (flier.position.setback + 50) / 100, 16 - (flier.position.altitude + 50) / 100)
+}
+
+// Whether a cap that's nearer the front of the formation is passing over any of this one.
+fn Game.is_covered(self, place: Size) -> Bool {
+  flying = @app.journey.flock.flying
+  (column, row) = spot_of(flying[place])
+  flying[..place]
+    .map(other => spot_of(other))
+    .any(other => { other.1 == row and (other.0 - column).abs() < 4 })
+}
+
+// Flies badly enough to meet every kind of trouble. After each tick, it passes on each cap that's
+// in plain view, with the four cells where it belongs: its tassel, back, crown and front.
+fn watch_rough_flight(look: fn(Journey, Size, [Cell])) {
+  var game = Game.new(6)
+  keys = [" ", up + up, "e", left + left, "\r", down + down + down, right + right, up]
+  while game.app.journey.is_flying() {
+    journey = game.app.journey
+    shown = cells.of(game.frame)
+    for place, flier in journey.flock.flying {
+      (column, row) = spot_of(flier)
+      if not game.is_covered(place) { look(journey, place, shown[row][column - 2..column + 2]) }
+    }
+
+    if journey.distance % 20 == 0 { game.press(keys[journey.distance / 20 % keys.size]) }
+    game.wait(1)
+  }
+}
+
+test "each cap is drawn where it really is, even when that's far from its place" {
+  var behind_or_ahead = 0, above_or_below = 0
+  watch_rough_flight((journey, place, sprite) => {
+    flier = journey.flock.flying[place]
+    expect sprite[2].char == flier.graduate.initial
+
+    station = journey.shape.station(place)
+    if (flier.position.setback - station.setback).abs() >= sky.cell { behind_or_ahead += 1 }
+    if (flier.position.altitude - station.altitude).abs() >= sky.cell { above_or_below += 1 }
+  })
+
+  expect behind_or_ahead > 100 and above_or_below > 100
+}
+
+test "a crown is black, then amber from half strength, and red from a quarter" {
+  black: Color = :rgb(16, 16, 24)
+  amber: Color = :rgb(255, 190, 40)
+  red: Color = :rgb(214, 30, 40)
+  var seen = List<Color>()
+  watch_rough_flight((journey, place, sprite) => {
+    strength = journey.flock.flying[place].strength
+    crown = sprite[2].style
+    expect crown.color
+      == if strength > 15_000 { black } else if strength > 7500 { amber } else { red }
+    expect crown.reverse and crown.background != crown.color
+    seen.push_unique(crown.color)
+  })
+
+  expect seen == [black, amber, red]
+}
+
+test "a cap wobbles in rough air or a squall, is struck in a steeple, and is otherwise level" {
+  var wobbles = Set<Text>(), troubles = Set<(route.Air, Bool)>()
+  watch_rough_flight((journey, place, sprite) => {
+    flier = journey.flock.flying[place]
+    (column, row) = spot_of(flier)
+    air = journey.route.air_at(journey.distance - 25 + column, 16 - row)
+    is_rough = flier.rough_ticks > 0
+    troubles.add((air, is_rough))
+
+    pose = "{sprite[0].char}{sprite[1].char}{sprite[3].char}"
+    if air == :steeple {
+      expect pose == "*╳╳"
+    } else if air == :squall or is_rough {
+      wobbles.add(pose)
+    } else {
+      expect pose == "╭▀▀" or pose == "~▀▀"
+    }
+  })
+
+  expect wobbles == Set.of(["≈▄▀", "≈▀▄"])
+  expect troubles.size == 6
 }
 
 test "each steeple's tip is drawn at its own level, and there are no others" {
