@@ -2,6 +2,8 @@
 import sockets { FakeSignals }
 import system { FakeEnv, FakeLog, FakeStdin, FakeStdout }
 import unix { FakeTerminal }
+import extra/tui
+import ./pilot
 
 with Env = FakeEnv.new(),
   Log = FakeLog.new(),
@@ -35,4 +37,43 @@ test "the terminal is put back after SIGTERM" {
 test "it says so if there's no terminal" {
   Terminal.attached = false
   expect main() == 1 and Log.lines.any(line => line.contains("can't use the terminal"))
+}
+
+// Tosses the caps, leaves them alone until the roll has been called, and returns that last screen.
+fn roll_call_after(arguments: [Text]) -> Text {
+  run_as_written()
+  Env.arguments = copy arguments
+  Stdout.out.clear()
+  Stdin.after(1s, " ")
+  Stdin.after(3m, "q")
+  expect main() == 0
+
+  leave_screen = "\x1b[?1049l"
+  var pane = tui.Pane.new(80, 24, 0)
+  _ = pane.push(Stdout.out.cut_bytes(leave_screen).0)
+  pane.frame(0).text()
+}
+
+test "--route flies the route that it names" {
+  set_time_limit(120s)
+  number = each(7, -3)
+  screen = roll_call_after(["--route", "{number}"])
+  expect screen.contains("Roll call for route {number} ")
+
+  for each in pilot.play(number, (edit _) => {}).flock.settled {
+    line = screen.lines().first_where(row => row.contains(" {each.cap.graduate.first_name} "))
+    expect line is some(text) and text.contains("Settled on {each.statue.title},")
+  }
+}
+
+test "without --route, the route is a random one" {
+  set_time_limit(120s)
+  Random.below.answer_next(4000)
+  expect roll_call_after([]).contains("Roll call for route 4001 ")
+}
+
+test "a route that isn't a number is refused before the terminal is touched" {
+  run_as_written()
+  Env.arguments = ["--route", "south"]
+  expect main() == 2 and not Terminal.has_set_mode
 }
