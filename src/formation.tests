@@ -36,6 +36,9 @@ test "a key that's held doesn't run far ahead of the flock, or out of the sky" {
   for _ in 0..30 { formation.dive() }
   expect formation.aim == 5 * cell
 
+  for _ in 0..30 { formation.climb() }
+  expect formation.aim == 11 * cell
+
   for _ in 0..60 {
     formation.climb()
     formation.tick()

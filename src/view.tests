@@ -2,6 +2,7 @@
 import extra/tui { Color, Frame }
 import ./cap { Cap }
 import ./cells { Cell }
+import ./pilot
 import ./route
 import ./sky
 
@@ -84,6 +85,64 @@ test "Space relieves the leader, a letter calls its cap, and Enter calls the mos
   leader = game.app.journey.flock.flying[0].graduate
   game.press("\r")
   expect game.app.journey.flock.place_of(leader) is some(9) | some(10)
+}
+
+test "every letter calls its own cap, wherever that has got to" {
+  var game = Game.new(1)
+  called = each(Graduate.all)
+  game.press(if called == :bo or called == :cleo { "de" } else { "bc" })
+  expect game.app.journey.flock.place_of(called) is some(0..=8)
+
+  game.press("{called.initial}")
+  expect game.app.journey.flock.place_of(called) is some(9) | some(10)
+}
+
+test "Enter calls the weakest cap ahead of the last row, however many are flying" {
+  var game = Game.new(1), sizes = Set<Int>(), places = Set<Int>()
+  while game.app.journey.flock.flying.size > 1 {
+    flying = game.app.journey.flock.flying
+    last_row = if flying.size % 2 == 0 { flying.size - 1 } else { flying.size - 2 }
+    weakest =
+      flying[..last_row].find_min_by(flier => flier.strength) else panic("there's no leader")
+    sizes.add(flying.size)
+    places.add(weakest)
+
+    game.press("\r")
+    expect game.app.journey.flock.place_of(flying[weakest].graduate) is some(at) and at >= last_row
+    for _ in 0..5 { game.app.tick() }
+  }
+
+  expect sizes.size >= 8 and places.size >= 8
+}
+
+// Presses the keys for what the test pilot would do now.
+fn Game.follow_pilot(edit self) {
+  now = @app.journey
+  var wanted = copy now
+  pilot.fly_well(edit wanted)
+  if wanted.shape.aim != now.shape.aim {
+    @press(if wanted.shape.aim > now.shape.aim { up } else { down })
+  }
+
+  if wanted.shape.spread.flare < now.shape.spread.flare { @press(left) }
+  if wanted.shape.spread.flare > now.shape.spread.flare { @press(right) }
+  if wanted.flock != now.flock { @press("\r") }
+  expect @app.journey == wanted
+}
+
+test "the keys can do all that the test pilot does, and do nothing once the flock has arrived" {
+  var game = Game.new(1)
+  while game.app.journey.is_flying() {
+    game.follow_pilot()
+    game.app.tick()
+  }
+
+  arrived = game.app
+  game.press(" \rabcdefghijk" + up + left)
+  expect game.app == arrived
+
+  game.wait(90)
+  expect game.screen.contains("11 of 11 reached Cape Gown.") and game.screen.contains("Summa")
 }
 
 test "rough air lasts 1.6 seconds by the clock" {
@@ -238,8 +297,9 @@ test "after the roll call, R flies the same route again and N a new one" {
 
   game.press(" ")
   game.drift_to_end()
+  Random.below.answer_next(4000)
   game.press("n")
-  expect game.app.route_number > 0 and game.app.journey.distance == 0
+  expect game.app == App.new(4001)
 }
 
 test "nothing moves until the toss, and the Space that starts it doesn't change the leader" {
