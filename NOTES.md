@@ -22,4 +22,5 @@
 - An exhausted cap takes the first statue that isn't behind it, and never rejoins. Several can share a statue. The last statue, the Registrar, doesn't count as reaching Cape Gown.
 - The route's number also decides how much strength each cap starts with, which is at least three quarters.
 - A wing flattens against the top or bottom of the sky.
+- The commentary tells one story at a time, for three seconds: a cap settling comes before a warning, and a warning before chatter. What loses out isn't told later.
 - The game waits while the window is too small. Quitting in flight skips the roll call, and nothing is saved.

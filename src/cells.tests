@@ -1,11 +1,16 @@
 // Reads a frame back for tests, with the styles that `Frame.text` leaves out.
-import extra/tui { Frame, Style }
+import extra/tui { Frame, Run, Style }
 
 pub data Cell { char: Char, style: Style }
 
-// The rows are from the top. Everything that the game draws is one cell wide.
+// Everything that the game draws is one cell wide. The runs leave off the blanks that end a row.
+fn row_of(runs: [Run], columns: Size) -> List<Cell> {
+  var row = runs.flat_map(run => run.text.char_list().map(char => Cell { char, style: run.style }))
+  row.grow_to(columns, Cell { char: ' ', style: Style {} })
+  row
+}
+
+// The rows are from the top.
 pub fn of(frame: Frame) -> List<List<Cell>> {
-  frame.runs().map(runs => runs.flat_map(run => {
-    run.text.char_list().map(char => Cell { char, style: run.style })
-  }))
+  frame.runs().map(runs => row_of(runs, frame.columns))
 }

@@ -28,6 +28,47 @@ test "steeples and squalls are reported only to a player who meets them" {
   expect careful.contains("takes the lead") and careful.contains("Cape Gown!")
 }
 
+// The openings of the most pressing stories that are true of this tick.
+fn due(before: Journey, after: Journey) -> List<Text> {
+  farewells = after.flock.settled[before.flock.settled.size..].map(each => {
+    "{each.cap.graduate.first_name} can go no farther, and makes for {each.statue.title}."
+  })
+
+  var struck = List<Text>(), spent = List<Text>(), soaked = List<Text>()
+  for was in before.flock.flying {
+    now = after.flock.flying.first_where(flier => flier.graduate == was.graduate) else continue
+    name = now.graduate.first_name
+    air = now.air(after.route, after.distance)
+    is_new_air = air != was.air(before.route, before.distance)
+    if is_new_air and air == :steeple { struck.push("BONG! {name} ") }
+    if now.strength <= 7500 < was.strength { spent.push("{name} is nearly spent!") }
+    if is_new_air and air == :squall { soaked.push("{name} is getting soaked.") }
+  }
+
+  [farewells, struck, spent, soaked].first_where(openings => not openings.is_empty()) else []
+}
+
+test "every tick in which any cap gets into trouble is reported, and no other is" {
+  var journey = Journey.new(each(1..=5))
+  while journey.is_flying() {
+    before = journey
+    journey.tick()
+    openings = due(before, journey)
+    if between(before, journey) is some(story) and story.urgency != :chatter {
+      expect openings.any(opening => story.text.starts_with(opening))
+    } else {
+      expect openings.is_empty()
+    }
+  }
+}
+
+test "a warning replaces the one before it" {
+  var ticker = Ticker.new("Hello")
+  ticker.offer(Story { text: "Look out", urgency: :warning })
+  ticker.offer(Story { text: "Duck", urgency: :warning })
+  expect ticker.story?.text == "Duck"
+}
+
 test "a farewell isn't interrupted by chatter, and goes when it's been read" {
   var ticker = Ticker.new("Hello")
   ticker.offer(Story { text: "Goodbye", urgency: :farewell })

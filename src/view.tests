@@ -172,22 +172,29 @@ fn Game.is_covered(self, place: Size) -> Bool {
     .any(other => { other.1 == row and (other.0 - column).abs() < 4 })
 }
 
-// Flies badly enough to meet every kind of trouble. After each tick, it passes on each cap that's
-// in plain view, with the four cells where it belongs: its tassel, back, crown and front.
-fn watch_rough_flight(look: fn(Journey, Size, [Cell])) {
+// Flies badly enough to meet every kind of trouble, and looks at the screen after each tick.
+fn fly_clumsily(look: fn(Game)) {
   var game = Game.new(6)
   keys = [" ", up + up, "e", left + left, "\r", down + down + down, right + right, up]
   while game.app.journey.is_flying() {
+    look(game)
+    distance = game.app.journey.distance
+    if distance % 20 == 0 { game.press(keys[distance / 20 % keys.size]) }
+    game.wait(1)
+  }
+}
+
+// Passes on each cap that's in plain view, with the four cells where it belongs: its tassel, back,
+// crown and front.
+fn watch_rough_flight(look: fn(Journey, Size, [Cell])) {
+  fly_clumsily(game => {
     journey = game.app.journey
     shown = cells.of(game.frame)
     for place, flier in journey.flock.flying {
       (column, row) = spot_of(flier)
       if not game.is_covered(place) { look(journey, place, shown[row][column - 2..column + 2]) }
     }
-
-    if journey.distance % 20 == 0 { game.press(keys[journey.distance / 20 % keys.size]) }
-    game.wait(1)
-  }
+  })
 }
 
 test "each cap is drawn where it really is, even when that's far from its place" {
@@ -265,6 +272,73 @@ test "the roster shows who's tiring, who's resting and who has settled" {
   game.press("")
   expect game.screen.lines()[22].starts_with(" statue █") and game.screen.contains("10 aloft")
   expect game.screen.contains("Ada can go no farther")
+}
+
+fn text_of(row: [Cell]) -> Text { row.map(cell => "{cell.char}").join("") }
+
+// How many eighths of a cell a bar fills.
+fn bar_length(bar: [Cell]) -> Int {
+  bar.sum(cell => "·▏▎▍▌▋▊▉█".char_list().find(cell.char) else panic("{cell.char} isn't in a bar"))
+}
+
+test "the roster gives each cap's own strength and trend, and marks the leader" {
+  fly_clumsily(game => {
+    shown = cells.of(game.frame)
+    for index, graduate in Graduate.all {
+      name = shown[21][1 + 7 * index..][..6]
+      bar = shown[22][1 + 7 * index..][..6]
+      place = game.app.journey.flock.place_of(graduate) else {
+        expect text_of(name).trim() == graduate.first_name and text_of(bar) == "statue"
+        continue
+      }
+
+      flier = game.app.journey.flock.flying[place]
+      trend = match flier.effort {
+        0..=9 => ""
+        10..=69 => "-"
+        else => if flier.effort < 0 { "+" } else { "--" }
+      }
+
+      expect text_of(name).trim() == graduate.first_name + trend
+      expect name[0].style.reverse == (place == 0)
+      expect bar_length(bar) == flier.strength.ceil_div(30_000 / 48)
+      expect bar[0].style.color == match flier.condition() {
+        :fresh => Color.green
+        :tired => Color.yellow
+        :fading => Color.red
+      }
+    }
+  })
+}
+
+test "the top line shows how far the flock has come, and the V's width" {
+  fly_clumsily(game => {
+    top = game.screen.lines()[0]
+    expect top.count("━") == 28 * game.app.journey.distance / 1440
+    expect top.contains(" {game.app.journey.shape.spread.name} V ")
+  })
+}
+
+test "a warning stands out from the chatter" {
+  var game = Game.new(1)
+  expect not cells.of(game.frame)[20][1].style.bold
+
+  while game.app.journey.flock.flying[0].condition() != :fading { game.app.tick() }
+  game.press("")
+  expect game.screen.contains("Ada is nearly spent!")
+  expect cells.of(game.frame)[20][1].style == tui.Style { color: :yellow, bold: true }
+}
+
+test "a new leader is announced by name, for three seconds" {
+  var game = Game.new(1)
+  game.wait(10)
+  game.press(" ")
+  story = "{game.app.journey.flock.flying[0].graduate.first_name} takes the lead."
+  game.wait(29)
+  expect game.screen.contains(story)
+
+  game.wait(1)
+  expect not game.screen.contains(story)
 }
 
 // Plays with no screen up to the roll call, without touching a key.
