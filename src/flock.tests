@@ -199,6 +199,12 @@ test "a squall blows a cap off its station" {
   expect flock.flying[0].position.altitude == 880 and flock.flying[2].position.altitude == 700
 }
 
+test "a squall blows a cap down as well as up" {
+  var flock = fresh_flock()
+  flock.fly(Formation.new(800), Route { passages: [Passage { floor: 0, roof: 8 }] }, 22)
+  expect flock.flying[0].position.altitude == 720
+}
+
 test "an exhausted leader hands over to the strongest behind it, and makes for the next statue" {
   var flock = flock_with([0, 5, 6, 9, 9, 9, 9, 9, 9, 9, 9])
   flock.settle_exhausted(81)

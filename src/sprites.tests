@@ -1,14 +1,25 @@
+import ./cells
 import ./class { class_size }
 import ./pilot
 import ./scenery
 import ./stage { rows }
+import ./statue { Statue }
 
-fn picture(journey: Journey) -> List<Text> {
+fn frame_of(journey: Journey) -> Frame {
   var frame = Frame.new((80, rows))
   window = Stage { route: journey.route, distance: journey.distance, width: frame.columns }
   scenery.draw(edit frame, window)
   draw(edit frame, window, journey)
-  frame.text().lines().map(line => "{line}")
+  frame
+}
+
+fn picture(journey: Journey) -> List<Text> {
+  frame_of(journey).text().lines().map(line => "{line}")
+}
+
+// The cell where this cap's crown would be if it were flying.
+fn cell_at(flier: Cap, journey: Journey) -> cells.Cell {
+  cells.of(frame_of(journey))[15 - flier.level()][25 + flier.column(0)]
 }
 
 test "a glide starts where the cap was, and ends on its goal" {
@@ -31,4 +42,42 @@ test "the last caps to wear out end up stacked on their statue, above its name" 
 test "everyone who arrives comes down on the beach" {
   journey = pilot.play(1, (edit flown) => pilot.fly_well(edit flown))
   expect picture(journey)[rows - 2].count("╭") == class_size
+}
+
+test "a cap sets off for its statue or the beach from where it was" {
+  var arrivals = 0, departures = 0
+  _ = pilot.play(each(1..=3), (edit journey) => {
+    pilot.steer(edit journey)
+    if journey.landing_ticks > 0 { return }
+
+    for each in journey.flock.settled.filter(each => each.distance == journey.distance) {
+      expect cell_at(each.cap, journey).char == each.cap.graduate.initial
+      departures += 1
+    }
+
+    if journey.is_flying() { return }
+    for flier in journey.flock.flying {
+      crown = cell_at(flier, journey)
+      expect crown.char == flier.graduate.initial
+      expect crown.style.color == crown_color(flier.condition())
+      arrivals += 1
+    }
+  })
+
+  expect arrivals > 0 and departures > 0 and arrivals + departures == class_size
+}
+
+test "every statue has its head just under the perch, and its name at its feet" {
+  perch = each(Statue.all)
+  var frame = Frame.new((80, rows))
+  town.draw(edit frame, Stage {
+    route: route.Route { passages: [] },
+    distance: perch.column(),
+    width: 80,
+  })
+
+  shown = cells.of(frame)
+  perch_row = sky.levels - 1 - town.perch_level
+  expect shown[perch_row][25].char == ' ' and shown[perch_row + 1][25].char != ' '
+  expect frame.text().lines()[rows - 1].contains(perch.title)
 }

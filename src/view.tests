@@ -211,6 +211,12 @@ test "each cap is drawn where it really is, even when that's far from its place"
   expect behind_or_ahead > 100 and above_or_below > 100
 }
 
+test "the marker ahead of the leader shows where it's being steered" {
+  fly_clumsily(game => {
+    expect cells.of(game.frame)[16 - game.app.journey.shape.aim / 100][28].char == '›'
+  })
+}
+
 test "a crown is black, then amber from half strength, and red from a quarter" {
   black: Color = :rgb(16, 16, 24)
   amber: Color = :rgb(255, 190, 40)
@@ -249,6 +255,19 @@ test "a cap wobbles in rough air or a squall, is struck in a steeple, and is oth
 
   expect wobbles == Set.of(["≈▄▀", "≈▀▄"])
   expect troubles.size == 6
+}
+
+test "a wobble rocks the cap at every tick, and stops with the rough air" {
+  var game = Game.new(1), poses = List<Text>()
+  game.press(" ")
+  for _ in 0..17 {
+    (column, row) = spot_of(game.app.journey.flock.flying[0])
+    poses.push(text_of(cells.of(game.frame)[row][column - 2..column]))
+    game.wait(1)
+  }
+
+  expect poses[..16].all(pose => pose.starts_with("≈")) and not poses[16].starts_with("≈")
+  for at in 1..16 { expect poses[at] != poses[at - 1] }
 }
 
 test "each steeple's tip is drawn at its own level, and there are no others" {
