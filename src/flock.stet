@@ -132,6 +132,7 @@ pub fn Flock.call_back(edit self, place: Size) -> Size {
 
   // Nobody jumps to their new place. They still have to fly there.
   claim is_unmoved(@flying, old @flying)
+  claim @settled == old @settled
 
   if @is_at_back(place) { return place }
 
@@ -159,7 +160,7 @@ pub fn Flock.call_back(edit self, place: Size) -> Size {
 
 // Moves every cap for one tick, and then charges each for where it really is.
 pub fn Flock.fly(edit self, shape: Formation, route: Route, distance: Size) {
-  claim @flying.size == (old @flying).size
+  claim @flying.size == (old @flying).size and @settled == old @settled
   claim every place in 0..@flying.size {
     has_paid(@flying[place], (old @flying)[place], @flying, route, distance)
   }
