@@ -218,11 +218,10 @@ test "a cap that wears out with the leader leaves the lead to the one beside it"
   expect flock.flying[0].graduate == :cleo
 }
 
-// Bo wins the tie with Cleo, which brings Dev up beside her before Esme has moved.
-test "if the whole next row wears out with the leader, the lead passes down the upper wing" {
+test "if the whole next row wears out with the leader, the stronger cap behind it takes over" {
   var flock = flock_with([0, 0, 0, 5, 6, 9, 9, 9, 9, 9, 9])
   flock.settle_exhausted(0)
-  expect flock.order() == "DFEHGJIK"
+  expect flock.flying[0].graduate == :esme
 }
 
 test "the last row closes up behind a cap that leaves it" {

@@ -89,6 +89,19 @@ test "left alone, everyone ends up on a statue, and the journey stops at the las
   expect journey.flock.settled.map(each => each.statue.column()).max() == journey.distance
 }
 
+test "when a squall takes the front three at once, the stronger cap behind them takes over" {
+  var journey = Journey.new(4078), before = journey.flock
+  while journey.distance < 340 {
+    before = journey.flock
+    journey.shape.climb()
+    journey.tick()
+  }
+
+  expect before.flying.map(cap => cap.graduate) == [:hana, :jo, :cleo, :kofi, :esme, :ines, :gus]
+  expect journey.flock.flying.size == 4 and before.flying[4].strength > before.flying[3].strength
+  expect journey.flock.flying[0].graduate == :esme
+}
+
 test "places can't be traded after the flock has arrived" {
   var journey = pilot.play(1, (edit flown) => pilot.fly_well(edit flown))
   before = journey.flock
