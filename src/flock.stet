@@ -232,15 +232,26 @@ fn Flock.settle(edit self, place: Size, distance: Size) {
   @settled.push(Settled { cap, distance, statue: statue.next_from(cap.column(distance)) })
 }
 
+// Whether the cap in this place is the strongest of the first row that has any strength left.
+spec fn is_next_in_line(place: Int, flying: [Cap]) -> Bool {
+  0 <= place < flying.size and flying[place].strength > 0 and every other, cap in flying {
+    (if (other + 1) / 2 < (place + 1) / 2 { cap.strength == 0 })
+      and (if (other + 1) / 2 == (place + 1) / 2 { cap.strength <= flying[place].strength })
+  }
+}
+
 // A leader that has strength left keeps the lead, whoever else wears out. One that hasn't hands
-// over to the strongest in the next row, unless that whole row has worn out with it.
+// over to the cap that's next in line, however many rows have worn out with it.
 spec fn is_rightly_led(flying: [Cap], before: [Cap]) -> Bool {
   if before.size > 0 and before[0].strength > 0 {
     flying.size > 0 and flying[0] == before[0]
-  } else if any next in 1..min(3, before.size) { before[next].strength > 0 } {
-    flying.size > 0 and is_rightful_leader(flying[0], before)
   } else {
-    true
+    every heir in 0..before.size { before[heir].strength == 0 }
+      or flying.size > 0 and any heir in 0..before.size {
+        is_next_in_line(heir, before)
+          and before[heir].graduate == flying[0].graduate
+          and before[heir].strength == flying[0].strength
+      }
   }
 }
 
