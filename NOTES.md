@@ -2,12 +2,11 @@
 
 ## Open questions
 - SPEC.md doesn't say who takes over when the two caps behind the leader are equally strong. For now it's the one on the upper wing.
-- Nor does it say who leads if the leader and the whole next row wear out in the same tick. For now they leave one at a time from the front, so the lead passes down the upper wing, even if the cap across from that one is stronger.
 - It says that flying behind a neighbor "saves" strength. For now a cap that's sheltered by enough neighbors also slowly gets strength back, so that calling one to the back feels worth it.
 
 ## Rules that must always hold
 1. No two caps are ever assigned the same place in the formation.
-2. When the leader drops back, the strongest cap in the next row takes over.
+2. When the leader drops back, the strongest cap in the next row takes over. A row that has worn out with the leader doesn't count.
 3. A cap's effort is decided by where it really is behind its neighbors, and flying just behind one saves strength.
 4. Every change of places leaves someone in rough air, and only briefly.
 5. An exhausted cap settles on a statue, and a cap with strength left never does.

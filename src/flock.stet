@@ -80,9 +80,16 @@ fn trade(edit flying: List<Cap>, one: Size, other: Size) {
   flying[other].rough_ticks = rough_spell
 }
 
-// The place of the cap that takes over from the leader. The upper wing wins a tie.
-fn successor(flying: [Cap]) -> Size {
-  if flying.size > 2 and flying[2].strength > flying[1].strength { 2 } else { 1 }
+// The place of the strongest cap in this row. The upper wing wins a tie.
+fn strongest_in_row(flying: [Cap], row: Size) -> Size {
+  require row > 0 and 2 * row - 1 < flying.size
+
+  (upper, lower) = (2 * row - 1, 2 * row)
+  if lower < flying.size and flying[lower].strength > flying[upper].strength {
+    lower
+  } else {
+    upper
+  }
 }
 
 // Whether this cap was in the row behind the leader, and no cap in that row was stronger.
@@ -138,7 +145,7 @@ pub fn Flock.call_back(edit self, place: Size) -> Size {
 
   var at = place
   if at == 0 {
-    at = successor(@flying)
+    at = strongest_in_row(@flying, 1)
     trade(edit @flying, 0, at)
   }
 
@@ -240,6 +247,14 @@ spec fn is_next_in_line(place: Int, flying: [Cap]) -> Bool {
   }
 }
 
+spec fn is_heir(cap: Cap, before: [Cap]) -> Bool {
+  any place in 0..before.size {
+    is_next_in_line(place, before)
+      and before[place].graduate == cap.graduate
+      and before[place].strength == cap.strength
+  }
+}
+
 // A leader that has strength left keeps the lead, whoever else wears out. One that hasn't hands
 // over to the cap that's next in line, however many rows have worn out with it.
 spec fn is_rightly_led(flying: [Cap], before: [Cap]) -> Bool {
@@ -247,11 +262,40 @@ spec fn is_rightly_led(flying: [Cap], before: [Cap]) -> Bool {
     flying.size > 0 and flying[0] == before[0]
   } else {
     every heir in 0..before.size { before[heir].strength == 0 }
-      or flying.size > 0 and any heir in 0..before.size {
-        is_next_in_line(heir, before)
-          and before[heir].graduate == flying[0].graduate
-          and before[heir].strength == flying[0].strength
-      }
+      or flying.size > 0 and is_heir(flying[0], before)
+  }
+}
+
+// Moves the cap that's next in line up its wing, past any that are exhausted, into the row behind
+// the leader. Otherwise whichever wing moved up first would get the lead.
+fn Flock.bring_up_heir(edit self) {
+  require @flying.size > 0 and @flying[0].strength == 0
+  claim @flying.size == (old @flying).size and @flying[0] == (old @flying)[0]
+  claim is_rough_where_changed(@flying, old @flying) and is_unmoved(@flying, old @flying)
+  claim @settled == old @settled
+
+  // Whoever would now take over from the leader was next in line.
+  claim every cap in old @flying { cap.strength == 0 } or every next in 1..min(3, @flying.size) {
+    if is_rightful_leader(@flying[next], @flying) { is_heir(@flying[next], old @flying) }
+  }
+
+  first = @flying.find_where(cap => cap.strength > 0) else return
+  heir = strongest_in_row(@flying, row_of(first))
+  prove is_next_in_line(heir, old @flying)
+
+  var at = heir
+  while at > 2 {
+    invariant 1 <= at <= heir
+    invariant @flying[at].graduate == (old @flying)[heir].graduate
+    invariant @flying[at].strength == (old @flying)[heir].strength
+    invariant if heir <= 2 { @flying == old @flying }
+    invariant if heir > 2 {
+      every other in 0..3 { other == at or @flying[other].strength == 0 }
+        and every ahead in 0..at { @flying[ahead] == (old @flying)[ahead] }
+    }
+
+    trade(edit @flying, at, at - 2)
+    at -= 2
   }
 }
 
@@ -264,8 +308,13 @@ pub fn Flock.settle_exhausted(edit self, distance: Size) {
 
   claim is_rightly_led(@flying, old @flying)
 
+  if @flying.size > 0 and @flying[0].strength == 0 {
+    @bring_up_heir()
+    @settle(0, distance)
+  }
+
   while @flying.find_where(cap => cap.strength == 0) is some(place) {
-    invariant @flying == old @flying or is_rightly_led(@flying, old @flying)
+    invariant is_rightly_led(@flying, old @flying)
 
     @settle(place, distance)
   }

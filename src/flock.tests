@@ -224,6 +224,18 @@ test "if the whole next row wears out with the leader, the stronger cap behind i
   expect flock.flying[0].graduate == :esme
 }
 
+test "the lead skips any number of exhausted rows, and the upper wing still wins a tie" {
+  upper = each(3, 5, 7, 9)
+  is_tie = each(false, true)
+  var strengths: List<Strength> =
+    List.filled_by(class_size, place => if place < upper { 0 } else { 9 })
+  if not is_tie { strengths[upper] = 8 }
+
+  var flock = flock_with(strengths)
+  flock.settle_exhausted(0)
+  expect flock.flying[0].graduate == Graduate.all[if is_tie { upper } else { upper + 1 }]
+}
+
 test "the last row closes up behind a cap that leaves it" {
   var flock = flock_with([9, 9, 9, 9, 9, 9, 9, 9, 9, 0, 9])
   flock.settle_exhausted(100)
