@@ -85,3 +85,28 @@ test "the player isn't told to call back a cap that's at the back already" {
   expect advice(journey.flock.flying[8], journey) == "Press I to call them back."
   expect advice(journey.flock.flying[9], journey) == "Fly wide and level to let them rest."
 }
+
+test "a cap with only one other left isn't promised a rest" {
+  var journey = Journey.new(1), before = copy journey
+  while journey.distance < 508 {
+    before = journey
+    journey.shape.climb()
+    journey.tick()
+  }
+
+  expect journey.flock.flying.size == 2
+  expect between(before, journey)?.text
+    == "Kofi is nearly spent! Too few are left to give them a rest."
+}
+
+test "a cap that fades as it arrives isn't to be called back, and the arrival is announced" {
+  var journey = Journey.new(41), before = copy journey
+  while journey.is_flying() {
+    pilot.steer(edit journey)
+    before = journey
+    journey.tick()
+  }
+
+  expect newly(before, journey, (flier, _) => flier.condition() == :fading)?.graduate == :ines
+  expect between(before, journey)?.text == "Cape Gown! Tassels to the left, everyone."
+}
