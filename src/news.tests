@@ -1,4 +1,7 @@
+import ./class { Graduate }
+import ./formation { Formation }
 import ./pilot
+import ./route { Route }
 
 fn stories(each_tick: fn(edit Journey)) -> List<Text> {
   var told = List<Text>(), before = Journey.new(1)
@@ -109,4 +112,50 @@ test "a cap that fades as it arrives isn't to be called back, and the arrival is
 
   expect newly(before, journey, (flier, _) => flier.condition() == :fading)?.graduate == :ines
   expect between(before, journey)?.text == "Cape Gown! Tassels to the left, everyone."
+}
+
+fn can_be_called_back(graduate: Graduate, journey: Journey) -> Bool {
+  place = journey.flock.place_of(graduate) else return false
+  var called = copy journey
+  called.call_back(place)
+  called.flock.place_of(graduate) != place
+}
+
+// Whether this cap would be resting after five seconds in a wide, level V in calm air.
+fn can_rest(graduate: Graduate, journey: Journey) -> Bool {
+  place = journey.flock.place_of(graduate) else return false
+  var flock = copy journey.flock
+  for _ in 0..50 {
+    flock.fly(Formation.new(journey.shape.aim), Route { passages: [] }, 0)
+  }
+
+  journey.is_flying() and flock.flying[place].effort < 0
+}
+
+test "advice works if it's followed, and a fading cap gets some whenever any would" {
+  style = each(0..4)
+  for number in 1..=100 {
+    var journey = Journey.new(number)
+    while journey.is_flying() {
+      match style {
+        0 => pilot.steer(edit journey)
+        1 => pilot.rotate(edit journey, 60)
+        2 => journey.shape.climb()
+        else => journey.shape.dive()
+      }
+
+      before = copy journey
+      journey.tick()
+      story = between(before, journey) else continue
+      about = Graduate.all.first_where(each => story.text.starts_with("{each.first_name} is "))
+        else continue
+
+      if story.text.contains("Space") { expect can_be_called_back(about, journey) }
+      if story.text.contains("nearly spent") {
+        can_call = can_be_called_back(about, journey)
+        expect story.text.contains("Press {about.initial} ") == can_call
+        expect story.text.contains("Fly wide") == (not can_call and can_rest(about, journey))
+      }
+    }
+  }
 }
