@@ -20,6 +20,7 @@
 - A steeple or a squall costs strength for as long as a cap's crown is in it, and a squall also blows the cap about. Neither stops the flock.
 - An exhausted cap takes the first statue that isn't behind it, and never rejoins. Several can share a statue. The last statue, the Registrar, doesn't count as reaching Cape Gown.
 - The route's number also decides how much strength each cap starts with, which is at least three quarters.
-- A wing flattens against the top or bottom of the sky.
+- A wing flattens against the top or bottom of the sky, and the caps that it pushes out of line lose much of their shelter.
+- In a flock of three or fewer, nobody has enough shelter to rest.
 - The commentary tells one story at a time, for three seconds: a cap settling comes before a warning, and a warning before chatter. What loses out isn't told later.
 - The game waits while the window is too small. Quitting in flight skips the roll call, and nothing is saved.

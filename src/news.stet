@@ -26,10 +26,12 @@ fn advice(flier: Cap, journey: Journey) -> Text {
   can_drop_back =
     journey.flock.place_of(flier.graduate) is some(place) and not journey.flock.is_at_back(place)
   if can_drop_back { return "Press {flier.graduate.initial} to call them back." }
-  if journey.flock.flying.size > 1 {
-    "Fly wide and level to let them rest."
-  } else {
-    "And all alone."
+
+  // To rest, a cap needs two rows ahead of it, and a wing that isn't flattened by the sky's edge.
+  match journey.flock.flying.size {
+    1 => "And all alone."
+    2 | 3 => "Too few are left to give them a rest."
+    else => "Fly wide and level, in mid-sky, to let them rest."
   }
 }
 
@@ -38,7 +40,8 @@ fn warning(before: Journey, after: Journey) -> Text? {
     return "BONG! {flier.graduate.first_name} has found a steeple."
   }
 
-  if newly(before, after, (flier, _) => flier.condition() == :fading) is some(flier) {
+  fading = newly(before, after, (flier, _) => flier.condition() == :fading)
+  if after.is_flying() and fading is some(flier) {
     return "{flier.graduate.first_name} is nearly spent! {advice(flier, after)}"
   }
 

@@ -44,7 +44,10 @@ fn due(before: Journey, after: Journey) -> List<Text> {
     air = now.air(after.route, after.distance)
     is_new_air = air != was.air(before.route, before.distance)
     if is_new_air and air == :steeple { struck.push("BONG! {name} ") }
-    if now.strength <= 7500 < was.strength { spent.push("{name} is nearly spent!") }
+    if after.is_flying() and now.strength <= 7500 < was.strength {
+      spent.push("{name} is nearly spent!")
+    }
+
     if is_new_air and air == :squall { soaked.push("{name} is getting soaked.") }
   }
 
@@ -86,7 +89,8 @@ test "a farewell isn't interrupted by chatter, and goes when it's been read" {
 test "the player isn't told to call back a cap that's at the back already" {
   journey = Journey.new(1)
   expect advice(journey.flock.flying[8], journey) == "Press I to call them back."
-  expect advice(journey.flock.flying[9], journey) == "Fly wide and level to let them rest."
+  expect advice(journey.flock.flying[9], journey)
+    == "Fly wide and level, in mid-sky, to let them rest."
 }
 
 test "a cap with only one other left isn't promised a rest" {
@@ -121,13 +125,11 @@ fn can_be_called_back(graduate: Graduate, journey: Journey) -> Bool {
   called.flock.place_of(graduate) != place
 }
 
-// Whether this cap would be resting after five seconds in a wide, level V in calm air.
+// Whether this cap would be resting after five seconds in a wide, level V in calm mid-sky.
 fn can_rest(graduate: Graduate, journey: Journey) -> Bool {
   place = journey.flock.place_of(graduate) else return false
   var flock = copy journey.flock
-  for _ in 0..50 {
-    flock.fly(Formation.new(journey.shape.aim), Route { passages: [] }, 0)
-  }
+  for _ in 0..50 { flock.fly(Formation.new(800), Route { passages: [] }, 0) }
 
   journey.is_flying() and flock.flying[place].effort < 0
 }
@@ -154,7 +156,8 @@ test "advice works if it's followed, and a fading cap gets some whenever any wou
       if story.text.contains("nearly spent") {
         can_call = can_be_called_back(about, journey)
         expect story.text.contains("Press {about.initial} ") == can_call
-        expect story.text.contains("Fly wide") == (not can_call and can_rest(about, journey))
+        expect story.text.contains("Fly wide and level, in mid-sky")
+          == (not can_call and can_rest(about, journey))
       }
     }
   }
