@@ -308,6 +308,9 @@ pub fn Flock.settle_exhausted(edit self, distance: Size) {
 
   claim is_rightly_led(@flying, old @flying)
 
+  // This runs in every tick, so if it disturbed anyone for no reason, rough air would never end.
+  claim if (old @flying).all(cap => cap.strength > 0) { self == old self }
+
   if @flying.size > 0 and @flying[0].strength == 0 {
     @bring_up_heir()
     @settle(0, distance)
