@@ -21,8 +21,11 @@ const max_reach = 10
 // The clear levels are `floor..roof`. A steeple fills those below, and a squall those above.
 pub data Passage { floor: Size, roof: Size } where floor + min_gap <= roof <= levels
 
-// A route only has passages like this, and journey.tests flies from each of them to each other.
-pub fn Passage.is_within_reach(self) -> Bool { @floor <= max_reach and levels - @roof <= max_reach }
+// A route only has passages like this, and journey.tests flies from each of them to each other. The
+// numbers are the rule's, so that a change to `max_reach` or `min_gap` can't change both.
+pub fn Passage.is_within_reach(self) -> Bool {
+  @floor <= 10 and levels - @roof <= 10 and @roof - @floor >= 5
+}
 
 // `toll` is the extra strength that a cap spends in each tick there.
 pub table Air | toll: Size {
