@@ -1,5 +1,6 @@
 // What the player is doing, and what each command means. There are no ports here.
 import ./class { Graduate, class_size }
+import ./flock { is_rightful_leader, is_unmoved }
 import ./journey { Journey }
 import ./news { Ticker }
 
@@ -23,6 +24,18 @@ pub fn App.new(route_number: Int) -> App {
 }
 
 pub fn App.obey(edit self, command: Command) {
+  // No command takes the flock any farther, moves a cap through the sky or changes its strength.
+  claim @journey.distance == old @journey.distance and @journey.route == old @journey.route
+  claim @journey.flock.settled == old @journey.flock.settled
+  claim is_unmoved(@journey.flock.flying, old @journey.flock.flying)
+
+  // Relieving the leader brings up the strongest cap in the next row.
+  claim if command == :relieve_leader
+      and (old @journey).is_flying()
+      and @journey.flock.flying.size > 1 {
+    is_rightful_leader(@journey.flock.flying[0], old @journey.flock.flying)
+  }
+
   claim never panics
   claim terminates
 

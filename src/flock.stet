@@ -93,7 +93,7 @@ fn strongest_in_row(flying: [Cap], row: Size) -> Size {
 }
 
 // Whether this cap was in the row behind the leader, and no cap in that row was stronger.
-spec fn is_rightful_leader(cap: Cap, before: [Cap]) -> Bool {
+pub spec fn is_rightful_leader(cap: Cap, before: [Cap]) -> Bool {
   any next in 1..min(3, before.size) {
     before[next].graduate == cap.graduate
       and before[next].strength == cap.strength
@@ -110,7 +110,7 @@ spec fn is_rough_where_changed(flying: [Cap], before: [Cap]) -> Bool {
 }
 
 // Whether each of these caps was flying before, at the same spot and with the same strength.
-spec fn is_unmoved(flying: [Cap], before: [Cap]) -> Bool {
+pub spec fn is_unmoved(flying: [Cap], before: [Cap]) -> Bool {
   every cap in flying {
     any was in before {
       was.graduate == cap.graduate and was.position == cap.position and was.strength == cap.strength
