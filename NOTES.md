@@ -3,6 +3,8 @@
 ## Open questions
 - SPEC.md doesn't say who takes over when the two caps behind the leader are equally strong. For now it's the one on the upper wing.
 - It says that flying behind a neighbor "saves" strength. For now a cap that's sheltered by enough neighbors also slowly gets strength back, so that calling one to the back feels worth it.
+- It doesn't say what counts as hitting a steeple. For now it's only where a cap is at the end of a tick. A cap that's moving up a row covers a column and a half in a tick, so it can pass through the thin tip of a spire unhurt. The alternative is to charge for each column that it crosses.
+- It doesn't mention a commentary. For now, when caps settle close together, only the latest farewell is shown, and only one for those that settle in the same tick. The alternative is to queue them, which would hold up warnings.
 
 ## Rules that must always hold
 1. No two caps are ever assigned the same place in the formation.
@@ -22,5 +24,5 @@
 - The route's number also decides how much strength each cap starts with, which is at least three quarters.
 - A wing flattens against the top or bottom of the sky, and the caps that it pushes out of line lose much of their shelter.
 - In a flock of three or fewer, nobody has enough shelter to rest.
-- The commentary tells one story at a time, for three seconds: a cap settling comes before a warning, and a warning before chatter. What loses out isn't told later.
+- The commentary tells one story at a time, for up to three seconds: a cap settling comes before a warning, and a warning before chatter. A story that's at least as pressing replaces it at once. What loses out isn't told later.
 - The game waits while the window is too small. Quitting in flight skips the roll call, and nothing is saved.

@@ -79,7 +79,7 @@ pub fn between(before: Journey, after: Journey) -> Story? {
 
 const reading_ticks = 30
 
-// Shows one story at a time, for long enough to read.
+// Shows one story at a time, until it's been read or is replaced.
 pub type Ticker { pub readonly story: Story? = none, age: Size = 0 }
 
 pub fn Ticker.new(opening: Str) -> Ticker {
