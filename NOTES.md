@@ -1,19 +1,23 @@
 # Notes
 
 ## Open questions
-- SPEC.md doesn't say who takes over when the two caps behind the leader are equally strong. For now it's the one on the upper wing.
-- It says that flying behind a neighbor "saves" strength. For now a cap that's sheltered by enough neighbors also slowly gets strength back, so that calling one to the back feels worth it.
-- It doesn't say what counts as hitting a steeple. For now it's only where a cap is at the end of a tick. A cap that's moving up a row covers a column and a half in a tick, so it can pass through the thin tip of a spire unhurt. The alternative is to charge for each column that it crosses.
-- It doesn't mention a commentary. For now, when caps settle close together, only the latest farewell is shown, and only one for those that settle in the same tick. The alternative is to queue them, which would hold up warnings.
+- The ticket asks for a warning before every windy leg, but a farewell comes before a warning, and what loses out isn't told later. For now a wind's warning that loses the commentary's line is shown just above it, over the grass, until the leg begins. The alternative is to drop it, or to let it cut a farewell short.
+- It doesn't say where "the leader" is while a new one is still moving up. For now the mile on the screen and the warning go by the point of the V, so each warning comes once. The wind that's named is the one that the leading cap really feels.
 
 ## Rules that must always hold
 1. No two caps are ever assigned the same place in the formation.
-2. When the leader drops back, the strongest cap in the next row takes over. A row that has worn out with the leader doesn't count.
-3. A cap's effort is decided by where it really is behind its neighbors, and flying just behind one saves strength.
+2. When the leader drops back, the strongest cap in the next row takes over, and the upper wing wins a tie. A row that has worn out with the leader doesn't count.
+3. In every wind, a cap's effort is decided by where it really is, and flying just behind a neighbor costs less than flying unsheltered in that wind. A cap that's sheltered by enough neighbors regains strength.
 4. Every change of places leaves someone in rough air, and only briefly.
 5. An exhausted cap settles on a statue, and a cap with strength left never does.
 6. The journey always ends, and the roll call names everyone in the class exactly once.
 7. Every route can be flown without touching a steeple or a squall.
+8. Only where a cap ends a tick can hurt it, so one that's moving up a row can pass through the tip of a spire.
+9. Farewells don't queue. The latest replaces the one before, and caps that settle in the same tick get one between them.
+10. At Bachelor's, the same route and keys give the same flight and landings as before there were degrees.
+11. Every route has exactly its degree's winds, with a still first leg and no two headwinds adjoining. Bachelor's has none, Master's has three headwinds and one crosswind, and Doctorate has five and three.
+12. A route has the same steeples, squalls and starting strengths at every degree.
+13. No wind moves a cap, or changes the tolls for rough air, squalls and steeples.
 
 ## Other rules
 - When a cap is called back, those behind it on its wing each move up a row. If the other wing is longer, it then trades with that wing's last cap.
@@ -24,5 +28,14 @@
 - The route's number also decides how much strength each cap starts with, which is at least three quarters.
 - A wing flattens against the top or bottom of the sky, and the caps that it pushes out of line lose much of their shelter.
 - In a flock of three or fewer, nobody has enough shelter to rest.
+- The 1,440 miles make twelve legs of 120, and the air outside them is still. The route's number and the degree decide which legs are windy, and each crosswind's direction. A cap feels the wind at its own mile.
+- A headwind doubles a cap's effort after shelter, if that's above zero.
+- A crosswind from below bends the wakes that a cap rides upward, and one from above bends them downward, by three quarters of a level for each row behind the neighbor, and in proportion between rows.
+- The degree can only be changed before the toss. R and N keep it.
+- The sky's wind marks never hide a cap or a hazard, and everything about the winds reads without color.
+- Thirty miles before each windy leg, the commentary names the wind and the width that suits it: wide for a headwind, and tight for a crosswind.
+- Advice to a fading cap is for the wind at that cap's own mile, and only promises a rest that the cap would get. If the width that suits it changes in the next thirty miles, a cap at the back is told both.
 - The commentary tells one story at a time, for up to three seconds: a cap settling comes before a warning, and a warning before chatter. A story that's at least as pressing replaces it at once. What loses out isn't told later.
+- The mark is five for each cap at Cape Gown, plus 45 times their total strength divided by that of eleven caps at full strength, rounded down. It counts toward the best for its route and degree as soon as the roll call opens.
+- Pausing leaves the picture, the commentary and the roster in view.
 - The game waits while the window is too small. Quitting in flight skips the roll call, and nothing is saved.
