@@ -136,3 +136,65 @@ test "however it's played, the roll call has everyone, and no cap turned back fo
     expect each.cap.column(each.distance) <= each.statue.column() <= journey.distance
   }
 }
+
+// Plays this route with moves that its number picks, and digests every cap in every tick, and the
+// landings. On even routes the pilot helps, so that some caps arrive.
+fn fingerprint(number: Int) -> u32 {
+  var keys = random.stream(number, 1), numbers = List<Int>()
+  journey = pilot.play(number, (edit flown) => {
+    if number % 2 == 0 { pilot.fly_well(edit flown) }
+    match keys.below(80) {
+      0 => flown.shape.climb()
+      1 => flown.shape.dive()
+      2 => flown.shape.widen()
+      3 => flown.shape.narrow()
+      4 if flown.is_flying() => flown.call_back(keys.below(flown.flock.flying.size))
+      else => {}
+    }
+
+    for cap in flown.flock.flying {
+      numbers.append([Int(cap.graduate), cap.strength, cap.position.setback, cap.position.altitude])
+    }
+  })
+
+  for (_, landing) in journey.roll_call() {
+    numbers.push(if landing is :on_statue(perch) { perch.column() } else { 0 })
+  }
+
+  var digest: u32 = 0
+  for next in numbers { digest = digest *% 31 +% u32.wrap(next) }
+  digest
+}
+
+// These were recorded before there were degrees or winds, and must never change.
+test "the same route and moves give the same flight and landings as they always have" {
+  (number, recorded) = each(
+    (1, 2295820471),
+    (2, 3683976687),
+    (3, 858378358),
+    (4, 2857144979),
+    (7, 4053645667),
+    (40, 1034861783),
+    (351, 3133422890),
+    (4078, 2214193234),
+    (-6, 1960251612),
+  )
+
+  expect fingerprint(number) == recorded
+}
+
+test "only where a cap ends a tick can hurt it, so it can pass through the tip of a spire" {
+  var journey = Journey.new(2), before = journey.flock
+  while journey.distance < 1026 {
+    before = journey.flock
+    journey.tick()
+  }
+
+  crossing = journey.flock.flying.filter(cap => {
+    was = before.flying[before.place_of(cap.graduate) else panic("it came back from its statue")]
+    skipped = cap.column(1026) - 1
+    was.column(1025) < skipped and journey.route.air_at(skipped, cap.level()) == :steeple
+  })
+
+  expect crossing.size == 1 and crossing[0].effort < route.Air.steeple.toll
+}

@@ -162,3 +162,13 @@ test "advice works if it's followed, and a fading cap gets some whenever any wou
     }
   }
 }
+
+test "farewells don't queue" {
+  var ticker = Ticker.new("Hello")
+  ticker.offer(Story { text: "Goodbye", urgency: :farewell })
+  ticker.offer(Story { text: "So long", urgency: :farewell })
+  expect ticker.story?.text == "So long"
+
+  for _ in 0..reading_ticks { ticker.tick() }
+  expect ticker.story is none
+}
