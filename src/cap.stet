@@ -70,7 +70,7 @@ pub fn Cap.gust(self, route: Route, distance: Size) -> Gust {
 // Pays for one tick of flight among caps at these positions.
 pub fn Cap.tire(edit self, flock: [Position], air: Air) {
   rough = if @rough_ticks > 0 { rough_toll } else { 0 }
-  @effort = wake.effort(@position, flock) + rough + air.toll
+  @effort = wake.effort(@position, flock, :still) + rough + air.toll
   @strength = (@strength - @effort).clamp(0, full_strength)
   @rough_ticks = max(@rough_ticks - 1, 0)
 }

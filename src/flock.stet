@@ -174,7 +174,7 @@ pub fn Flock.fly(edit self, shape: Formation, route: Route, distance: Size) {
 
   // Rough air is never free, even in a squall or a steeple, and those aren't free either.
   claim every place, cap in @flying {
-    extra = cap.effort - wake.effort(cap.position, @flying.map(other => other.position))
+    extra = cap.effort - wake.effort(cap.position, @flying.map(other => other.position), :still)
     air = cap.air(route, distance)
     (if (old @flying)[place].rough_ticks > 0 { extra > air.toll })
       and (if air != :calm { extra > 0 })
@@ -202,7 +202,7 @@ spec fn is_one_step(position: Position, before: Position) -> Bool {
 // that changes its strength, and its time in rough air runs down.
 spec fn has_paid(cap: Cap, before: Cap, flock: [Cap], route: Route, distance: Size) -> Bool {
   rough = if before.rough_ticks > 0 { rough_toll } else { 0 }
-  calm = wake.effort(cap.position, flock.map(other => other.position))
+  calm = wake.effort(cap.position, flock.map(other => other.position), :still)
   cap.graduate == before.graduate
     and cap.effort == calm + rough + cap.air(route, distance).toll
     and cap.strength == min(max(before.strength - cap.effort, 0), full_strength)
