@@ -4,6 +4,7 @@ import ./formation { Formation, Place }
 import ./route { Air, Route }
 import ./sky { Position, cell }
 import ./wake
+import ./wind { Wind }
 
 pub const full_strength = 30_000
 
@@ -47,6 +48,8 @@ pub fn Cap.air(self, route: Route, distance: Size) -> Air {
   route.air_at(@column(distance), @level())
 }
 
+pub fn Cap.wind(self, route: Route, distance: Size) -> Wind { route.wind_at(@column(distance)) }
+
 // Flies toward this place in the formation, unless a gust has other ideas.
 pub fn Cap.drift(edit self, shape: Formation, place: Place, gust: Gust) {
   station = shape.station(place)
@@ -68,9 +71,9 @@ pub fn Cap.gust(self, route: Route, distance: Size) -> Gust {
 }
 
 // Pays for one tick of flight among caps at these positions.
-pub fn Cap.tire(edit self, flock: [Position], air: Air) {
+pub fn Cap.tire(edit self, flock: [Position], air: Air, wind: Wind) {
   rough = if @rough_ticks > 0 { rough_toll } else { 0 }
-  @effort = wake.effort(@position, flock, :still) + rough + air.toll
+  @effort = wake.effort(@position, flock, wind) + rough + air.toll
   @strength = (@strength - @effort).clamp(0, full_strength)
   @rough_ticks = max(@rough_ticks - 1, 0)
 }

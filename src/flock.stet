@@ -174,7 +174,8 @@ pub fn Flock.fly(edit self, shape: Formation, route: Route, distance: Size) {
 
   // Rough air is never free, even in a squall or a steeple, and those aren't free either.
   claim every place, cap in @flying {
-    extra = cap.effort - wake.effort(cap.position, @flying.map(other => other.position), :still)
+    positions = @flying.map(other => other.position)
+    extra = cap.effort - wake.effort(cap.position, positions, cap.wind(route, distance))
     air = cap.air(route, distance)
     (if (old @flying)[place].rough_ticks > 0 { extra > air.toll })
       and (if air != :calm { extra > 0 })
@@ -188,7 +189,10 @@ pub fn Flock.fly(edit self, shape: Formation, route: Route, distance: Size) {
   }
 
   positions = moved.map(cap => cap.position)
-  for edit cap in moved { cap.tire(positions, cap.air(route, distance)) }
+  for edit cap in moved {
+    cap.tire(positions, cap.air(route, distance), cap.wind(route, distance))
+  }
+
   @flying = moved
 }
 
@@ -198,11 +202,12 @@ spec fn is_one_step(position: Position, before: Position) -> Bool {
     and (position.altitude - before.altitude).abs() <= cell
 }
 
-// A cap's effort comes from its real position among the others, and from the air there. That's all
-// that changes its strength, and its time in rough air runs down.
+// A cap's effort comes from its real position among the others, and from the air and the wind
+// there. That's all that changes its strength, and its time in rough air runs down.
 spec fn has_paid(cap: Cap, before: Cap, flock: [Cap], route: Route, distance: Size) -> Bool {
   rough = if before.rough_ticks > 0 { rough_toll } else { 0 }
-  calm = wake.effort(cap.position, flock.map(other => other.position), :still)
+  wind = route.wind_at(cap.column(distance))
+  calm = wake.effort(cap.position, flock.map(other => other.position), wind)
   cap.graduate == before.graduate
     and cap.effort == calm + rough + cap.air(route, distance).toll
     and cap.strength == min(max(before.strength - cap.effort, 0), full_strength)

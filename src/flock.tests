@@ -1,4 +1,5 @@
 import ./route { Passage }
+import ./wind { Wind }
 
 fn flock_with(strengths: [Strength]) -> Flock { Flock.new(Formation.new(800), strengths) }
 
@@ -262,4 +263,40 @@ test "a cap that's alone has nobody to trade with" {
   var flock = flock_with([0, 0, 0, 0, 9, 0, 0, 0, 0, 0, 0])
   flock.settle_exhausted(0)
   expect flock.order() == "E" and flock.is_at_back(0) and flock.most_tired() is none
+}
+
+fn efforts_at(distance: Size, second_leg: Wind) -> List<Int> {
+  var flock = fresh_flock()
+  flock.fly(
+    Formation.new(800),
+    Route { passages: [], winds: [:still, second_leg, :still] },
+    distance,
+  )
+  flock.efforts()
+}
+
+test "each cap feels the wind at its own mile" {
+  expect efforts_at(119, :headwind)[..3] == [100, 20, 20]
+  expect efforts_at(120, :headwind)[..3] == [200, 20, 20]
+  expect efforts_at(124, :headwind)[..3] == [200, 40, 40]
+  expect efforts_at(240, :headwind)[..3] == [100, 40, 40]
+  expect efforts_at(244, :headwind)[..3] == [100, 20, 20]
+  expect efforts_at(128, :updraft) == [100, 63, 63, 40, 63, -46, -46, -66, -66, -82, -82]
+  expect efforts_at(248, :downdraft) == [100, 20, 20, -20, -20, 63, 15, 63, 10, 63, 15]
+}
+
+test "a new leader that's still moving up meets the wind when it really gets there" {
+  var flock = fresh_flock()
+  _ = flock.call_back(0)
+  flock.fly(Formation.new(800), Route { passages: [], winds: [:still, :headwind] }, 120)
+  expect flock.flying[0].column(120) == 116 and flock.flying[0].effort <= 100 + rough_toll
+}
+
+test "a headwind doesn't double the tolls" {
+  (passage, effort) =
+    each((Passage { floor: 0, roof: 8 }, 830), (Passage { floor: 10, roof: 16 }, 200 + 30 + 2500))
+  var flock = fresh_flock()
+  flock.flying[0].rough_ticks = rough_spell
+  flock.fly(Formation.new(800), Route { passages: [passage], winds: [:headwind] }, 20)
+  expect flock.flying[0].effort == effort
 }

@@ -2,6 +2,7 @@
 import random
 import ./cap { Strength, full_strength }
 import ./class { Graduate, class_size }
+import ./degree { Degree }
 import ./flock { Flock }
 import ./formation { Formation }
 import ./route { Route }
@@ -15,6 +16,7 @@ type Distance = Int where 0 <= it <= route.length
 type LandingTicks = Int where 0 <= it <= landing_time
 
 pub type Journey {
+  pub readonly degree: Degree,
   pub readonly route: Route,
   pub shape: Formation,
   pub readonly flock: Flock,
@@ -34,17 +36,28 @@ fn starting_strength(edit rng: random.Rng) -> Strength {
   full_strength - rng.below(full_strength / 4)
 }
 
-pub fn Journey.new(number: Int) -> Journey {
+pub fn Journey.new(number: Int, degree: Degree = :bachelor) -> Journey {
   claim never panics
   claim terminates
   claim result.route.is_fair()
+  claim result.degree == degree and degree.allows(result.route.winds)
   claim result.distance == 0 and result.is_flying() and result.flock.flying.size == class_size
   claim every cap in result.flock.flying { 4 * cap.strength >= 3 * full_strength }
 
   var rng = random.new(number)
   shape = Formation.new(sky.levels / 2 * sky.cell)
   strengths = Graduate.all.map(_ => starting_strength(edit rng))
-  Journey { route: Route.new(edit rng), shape, flock: Flock.new(shape, strengths) }
+  var route = Route.new(edit rng)
+
+  // The winds are drawn last, so that nothing else depends on the degree.
+  route.winds = degree.random_winds(edit rng)
+  Journey { degree, route, shape, flock: Flock.new(shape, strengths) }
+}
+
+// A route has the same steeples, squalls and starting strengths at every degree.
+pub proof fn only_winds_differ(number: Int, one: Degree, other: Degree) {
+  claim Journey.new(number, one).route.passages == Journey.new(number, other).route.passages
+  claim Journey.new(number, one).flock == Journey.new(number, other).flock
 }
 
 pub fn Journey.is_flying(self) -> Bool {

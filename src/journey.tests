@@ -198,3 +198,53 @@ test "only where a cap ends a tick can hurt it, so it can pass through the tip o
 
   expect crossing.size == 1 and crossing[0].effort < route.Air.steeple.toll
 }
+
+test "a route's number and degree decide its winds, and the degree decides nothing else" {
+  degree = each(Degree.master, Degree.doctor)
+  (plain, windy) = (Journey.new(7), Journey.new(7, degree))
+  expect windy == Journey.new(7, degree) and windy.route.winds != Journey.new(8, degree).route.winds
+  expect windy.route.passages == plain.route.passages and windy.flock == plain.flock
+}
+
+test "no wind moves a cap, even in a squall" {
+  number = each(1..=20)
+  var plain = Journey.new(number), windy = Journey.new(number, :doctor)
+  while windy.flock.settled.is_empty() and plain.flock.settled.is_empty() {
+    expect windy.posture() == plain.posture()
+    plain.tick()
+    windy.tick()
+  }
+
+  expect windy.distance > route.leg
+}
+
+// Whether anyone has the strength to finish is a matter of balance, which is tested below.
+test "any route can be flown at any degree without touching a steeple or a squall" (
+  number: Int,
+  degree: Degree,
+) {
+  _ = pilot.play(number, degree, (edit flown) => {
+    pilot.read_winds(edit flown)
+    expect flown.flock.flying.all(cap => cap.air(flown.route, flown.distance) == :calm)
+  })
+}
+
+fn arrivals_in_40_doctorates(each_tick: fn(edit Journey)) -> Int {
+  var total = 0
+  for number in 1..=40 { total += pilot.play(number, :doctor, each_tick).arrivals() }
+  total
+}
+
+test "at Doctorate, one width for every wind brings home fewer than six" {
+  widest = each(formation.Spread.tight, formation.Spread.wide)
+  total = arrivals_in_40_doctorates((edit flown) => {
+    pilot.steer(edit flown, widest)
+    pilot.rotate(edit flown, 45)
+  })
+
+  expect total < 6 * 40
+}
+
+test "at Doctorate, reading the winds brings home more than eight" {
+  expect arrivals_in_40_doctorates((edit flown) => pilot.read_winds(edit flown)) > 8 * 40
+}

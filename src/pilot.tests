@@ -1,4 +1,6 @@
 // A player for tests. It only does what the keys can, one thing of each kind in a tick.
+import ./degree { Degree }
+import ./formation { Spread }
 import ./journey { Journey }
 import ./route
 import ./sky
@@ -10,15 +12,15 @@ fn next_passage(journey: Journey) -> route.Passage {
   journey.route.passage_at(journey.distance + lookahead)
 }
 
-// Heads for the middle of the next gap, in the widest V that fits it.
-pub fn steer(edit journey: Journey) {
+// Heads for the middle of the next gap, in the widest V that fits it, up to `widest`.
+pub fn steer(edit journey: Journey, widest: Spread = :wide) {
   passage = next_passage(journey)
   middle = (passage.floor + passage.roof - 1) / 2 * sky.cell
   if journey.shape.aim < middle { journey.shape.climb() }
   if journey.shape.aim > middle { journey.shape.dive() }
 
   reach = (passage.roof - passage.floor - 1) / 2
-  flare = min((reach - 1) * sky.cell / 4, 100)
+  flare = min((reach - 1) * sky.cell / 4, widest.flare)
   has_tail_passed = route.past_middle(journey.distance + lookahead) > -12
   if journey.shape.spread.flare > flare {
     journey.shape.narrow()
@@ -39,8 +41,15 @@ pub fn fly_well(edit journey: Journey) {
   rotate(edit journey, 60)
 }
 
-pub fn play(number: Int, each_tick: fn(edit Journey)) -> Journey {
-  var journey = Journey.new(number)
+// Flies tight in a crosswind, and trades places sooner in a headwind.
+pub fn read_winds(edit journey: Journey) {
+  wind = journey.route.wind_at(journey.distance)
+  steer(edit journey, if wind is :updraft | :downdraft { :tight } else { :wide })
+  rotate(edit journey, if wind == :headwind { 25 } else { 40 })
+}
+
+pub fn play(number: Int, degree: Degree = :bachelor, each_tick: fn(edit Journey)) -> Journey {
+  var journey = Journey.new(number, degree)
   while not journey.is_over() {
     each_tick(edit journey)
     journey.tick()

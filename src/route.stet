@@ -1,8 +1,10 @@
-// The steeples and squalls between Commencement and Cape Gown. A route is measured in columns of
-// the screen, and the same number always gives the same route.
+// The steeples, squalls and winds between Commencement and Cape Gown. A route is measured in miles,
+// which are columns of the screen, and the same number and degree always give the same route.
 import random
+import ./degree { leg_count }
 import ./sky { levels }
 import ./statue
+import ./wind { Wind }
 
 pub const length = statue.last_column
 
@@ -10,6 +12,9 @@ pub const length = statue.last_column
 // passage well away from the statues.
 pub const stretch = 40
 const stretch_count = length / stretch
+
+// It's also cut into legs this long, each with one wind.
+pub const leg = length / leg_count
 
 // The tightest V is three levels tall, so this leaves a level to spare on each side.
 pub const min_gap = 5
@@ -34,7 +39,7 @@ pub table Air | toll: Size {
   steeple     | 2500
 }
 
-pub data Route { passages: List<Passage> }
+pub data Route { passages: List<Passage>, winds: List<Wind> = [] }
 
 pub const open_sky = Passage { floor: 0, roof: levels }
 
@@ -75,6 +80,13 @@ pub fn Route.new(edit rng: random.Rng) -> Route {
 // The sky is open before the route starts and after it ends.
 pub fn Route.passage_at(self, column: Int) -> Passage {
   @passages.get(column.floor_div(stretch)) else open_sky
+}
+
+// The air is still before the route starts and after it ends.
+pub fn Route.wind_at(self, column: Int) -> Wind {
+  claim result == if 0 <= column < 120 * @winds.size { @winds[column / 120] } else { :still }
+
+  @winds.get(column.floor_div(leg)) else :still
 }
 
 // How many columns this is past the middle of its passage. It's negative before the middle.

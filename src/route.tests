@@ -55,3 +55,10 @@ test "nothing reaches too far into the sky" (number: Int) {
     expect passage.floor <= max_reach and levels - passage.roof <= max_reach
   }
 }
+
+test "a leg is 120 miles, and the air outside the twelve is still" {
+  var route = Route { passages: [], winds: List.filled(12, Wind.headwind) }
+  route.winds[1] = :updraft
+  expect [-1, 0, 119, 120, 239, 240, 1439, 1440].map(mile => route.wind_at(mile))
+    == [:still, :headwind, :headwind, :updraft, :updraft, :headwind, :headwind, :still]
+}
