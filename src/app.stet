@@ -7,12 +7,14 @@ import ./news { Ticker }
 // The roll call reads a name in this many ticks.
 const ticks_per_name = 4
 
+// A journey waits for the toss, so that there's time to read the instructions.
+pub type Phase = before_toss | running | paused
+
 pub type App {
   pub readonly route_number: Int,
   pub readonly journey: Journey,
   pub readonly ticker: Ticker,
-  // A journey starts paused, so that there's time to read the instructions.
-  pub is_paused: Bool = true,
+  pub phase: Phase = :before_toss,
   roll_call_ticks: Size = 0,
 }
 

@@ -1,4 +1,4 @@
-// The instructions, which are shown before the toss and whenever the game is paused.
+// The instructions, which are shown before the toss.
 import extra/term_ui as ui
 import extra/tui { Style }
 
@@ -22,7 +22,7 @@ const controls = [
   ("Q", "quit"),
 ]
 
-pub fn show(prompt: Str) {
+pub fn show() {
   ui.column(gap: 1, padding: (1, 0), () => {
     ui.text(story)
     ui.column(
@@ -34,6 +34,10 @@ pub fn show(prompt: Str) {
       }
     )
 
-    ui.label(prompt, style: Style { color: :yellow, bold: true }, align: :center)
+    ui.label(
+      "Press Space to toss your cap.",
+      style: Style { color: :yellow, bold: true },
+      align: :center,
+    )
   })
 }

@@ -91,5 +91,13 @@ pub fn keys(help: [(Str, Str)]) {
   })
 }
 
+// This takes the place of the keys, so that it hides nothing.
+pub fn pause_notice() {
+  ui.canvas(height: :fixed(1), (edit frame) => {
+    frame.put(1, 0, " Paused. ", Style { color: :yellow, bold: true, reverse: true })
+    frame.append(" Press Space or P to fly on, or Q to quit.", strong)
+  })
+}
+
 expect bar(0) == "" and bar(1) == "▏" and bar(full_strength / 2) == "███"
 expect bar(full_strength) == "██████"

@@ -36,20 +36,25 @@ pub fn show(edit app: App) {
 
     ui.spacer()
 
-    if app.is_paused { briefing_dialog(edit app) } else if ui.every("tick", tick) { app.tick() }
+    match app.phase {
+      :before_toss => briefing_dialog(edit app)
+      :running => if ui.every("tick", tick) { app.tick() }
+      :paused => run_if_asked(edit app)
+    }
   })
 
   if is_letter_pressed('Q') { ui.quit() }
 }
 
+fn run_if_asked(edit app: App) {
+  if ui.is_pressed(:char(' ')) { app.phase = :running }
+  if is_letter_pressed('P') { app.phase = :running }
+}
+
 fn briefing_dialog(edit app: App) {
   ui.dialog("briefing", "The Mortarboards Fly South", width: :fixed(68), () => {
-    has_started = app.journey.distance > 0
-    briefing.show(
-      if has_started { "Paused. Press Space to fly on." } else { "Press Space to toss your cap." }
-    )
-    if ui.is_pressed(:char(' ')) { app.is_paused = false }
-    if is_letter_pressed('P') { app.is_paused = false }
+    briefing.show()
+    run_if_asked(edit app)
 
     // A dialog takes every key.
     if is_letter_pressed('Q') { ui.quit() }
@@ -61,6 +66,8 @@ fn flight(edit app: App) {
   picture(app.journey)
   dashboard.commentary(app.ticker)
   dashboard.roster(app.journey)
+  if app.phase == :paused { return dashboard.pause_notice() }
+
   dashboard.keys([
     ("↑↓", "steer"),
     ("←→", "width"),
@@ -70,7 +77,7 @@ fn flight(edit app: App) {
     ("Q", "quit"),
   ])
   flight_keys(edit app)
-  if is_letter_pressed('P') { app.is_paused = true }
+  if is_letter_pressed('P') { app.phase = :paused }
 }
 
 // None of the flight's keys does anything here, so a late press can't skip the roll call.

@@ -420,6 +420,18 @@ test "P stops the clock and the flight's keys" {
   expect game.app.journey.distance == 4
 }
 
+test "a pause hides nothing but the keys, and says how to fly on, even straight after the toss" {
+  var game = Game.new(1)
+  game.wait(each(0, 75))
+  (flying, order) = (cells.of(game.frame), game.order())
+  game.press("p")
+  expect cells.of(game.frame)[..23] == flying[..23]
+  expect game.screen.lines()[23].contains("Paused.  Press Space or P to fly on")
+
+  game.press(each("p", " "))
+  expect cells.of(game.frame) == flying and game.order() == order
+}
+
 test "the flock waits while the window is too small" {
   var game = Game.new(1)
   game.session.resize(each((79, 24), (80, 23), (1, 1)))
@@ -435,10 +447,11 @@ test "the flock waits while the window is too small" {
 
 test "Q quits from every screen" {
   var game = Game.before_toss(1)
-  match each(0..4) {
+  match each(0..5) {
     0 => {}
     1 => game.press(" ")
     2 => game.session.resize((20, 5))
+    3 => game.press(" p")
     else => {
       game.press(" ")
       game.drift_to_end()
@@ -457,7 +470,7 @@ test "no mix of keys and waits breaks the screen or loses a cap" (
   for (choice, ticks) in steps.first_items(12) {
     events = game.session.active_events()
     game.session.send_event(events[choice % events.size])
-    if not game.app.is_paused {
+    if game.app.phase == :running {
       for _ in 0..ticks { game.app.tick() }
     }
 
