@@ -1,5 +1,6 @@
 // What the player is doing, and what each command means. There are no ports here.
 import ./class { Graduate, class_size }
+import ./degree { Degree }
 import ./flock { is_rightful_leader, is_unmoved }
 import ./journey { Journey }
 import ./news { Ticker }
@@ -20,9 +21,19 @@ pub type App {
 
 pub type Command = climb | dive | widen | narrow | relieve_leader | call_most_tired | call(Graduate)
 
-pub fn App.new(route_number: Int) -> App {
+pub fn App.new(route_number: Int, degree: Degree = :bachelor) -> App {
   ticker = Ticker.new("The caps go up, and decide to keep going.")
-  App { route_number, journey: Journey.new(route_number), ticker }
+  App { route_number, journey: Journey.new(route_number, degree), ticker }
+}
+
+// Gets ready for another flight at the same degree.
+pub fn App.restart(edit self, route_number: Int) { self = App.new(route_number, @journey.degree) }
+
+pub fn App.choose(edit self, degree: Degree) {
+  // After the toss, it's too late.
+  claim if old @phase == :before_toss { @journey.degree == degree } else { self == old self }
+
+  if @phase == :before_toss { @journey = Journey.new(@route_number, degree) }
 }
 
 pub fn App.obey(edit self, command: Command) {

@@ -2,10 +2,10 @@
 import random
 import ./wind { Wind }
 
-pub table Degree | title: Str   | headwinds: Size | crosswinds: Size {
-  bachelor       | "Bachelor's" | 0               | 0
-  master         | "Master's"   | 3               | 1
-  doctor         | "Doctorate"  | 5               | 3
+pub table Degree | key: Char | title: Str   | headwinds: Size | crosswinds: Size {
+  bachelor       | '1'       | "Bachelor's" | 0               | 0
+  master         | '2'       | "Master's"   | 3               | 1
+  doctor         | '3'       | "Doctorate"  | 5               | 3
 }
 
 pub const leg_count = 12

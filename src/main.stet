@@ -1,4 +1,4 @@
-// mortarboards [--route N]
+// mortarboards [--route N] [--degree bachelor|master|doctor]
 //
 // A game about leading a flock of graduation caps south.
 import cli
@@ -7,14 +7,16 @@ import screen_io { ScreenIo }
 import terminal
 import extra/term_ui as ui
 import ./app { App }
+import ./degree { Degree }
 import ./view
 
 // Lead a flock of graduation caps south.
 data Options {
-  route: Int?,  // fly this numbered route, and not a random one
+  route: Int?,                 // fly this numbered route, and not a random one
+  degree: Degree = :bachelor,  // how windy the flight is
 }
 
-Options is cli.Cli { route as "--route N" }
+Options is cli.Cli { route as "--route N", degree as "--degree" }
 
 // How long the program has to finish after a signal such as SIGTERM.
 const time_to_stop = 5s
@@ -36,7 +38,7 @@ fn run_on_screen(edit app: App) -> ui.Ending {
 
 fn main() -> u8 {
   options = cli.read<Options>("mortarboards") catch e { return cli.report(e) }
-  var app = App.new(options.route else view.random_route())
+  var app = App.new(options.route else view.random_route(), options.degree)
   ending = run_on_screen(edit app) catch e {
     return io.report(1, "mortarboards: can't use the terminal: {e}")
   }

@@ -39,13 +39,13 @@ test "it says so if there's no terminal" {
   expect main() == 1 and Log.lines.any(line => line.contains("can't use the terminal"))
 }
 
-// Tosses the caps, leaves them alone until the roll has been called, and returns that last screen.
-fn roll_call_after(arguments: [Text]) -> Text {
+// Presses these keys, waits, and returns the screen that's showing when it quits.
+fn screen_after(arguments: [Text], keys: Str, wait: Duration) -> Text {
   run_as_written()
   Env.arguments = copy arguments
   Stdout.out.clear()
-  Stdin.after(1s, " ")
-  Stdin.after(3m, "q")
+  Stdin.after(1s, keys)
+  Stdin.after(wait, "q")
   expect main() == 0
 
   leave_screen = "\x1b[?1049l"
@@ -53,6 +53,9 @@ fn roll_call_after(arguments: [Text]) -> Text {
   _ = pane.push(Stdout.out.cut_bytes(leave_screen).0)
   pane.frame(0).text()
 }
+
+// Tosses the caps, and leaves them alone until the roll has been called.
+fn roll_call_after(arguments: [Text]) -> Text { screen_after(arguments, " ", 3m) }
 
 test "--route flies the route that it names" {
   set_time_limit(120s)
@@ -76,4 +79,22 @@ test "a route that isn't a number is refused before the terminal is touched" {
   run_as_written()
   Env.arguments = ["--route", "south"]
   expect main() == 2 and not Terminal.has_set_mode
+}
+
+test "--degree chooses the degree, which is otherwise Bachelor's" {
+  (arguments, choice) = each(
+    ("--route 7", "[1 Bachelor's]"),
+    ("--degree bachelor", "[1 Bachelor's]"),
+    ("--degree master", "[2 Master's]"),
+    ("--route 7 --degree doctor", "[3 Doctorate]"),
+  )
+
+  expect screen_after(arguments.words().map(word => "{word}"), "x", 2s).contains(choice)
+}
+
+test "any other degree is refused before the terminal is touched" {
+  run_as_written()
+  Env.arguments = ["--degree", each("dean", "doctorate", "doc", "Master", "2", "")]
+  expect main() == 2 and not Terminal.has_set_mode
+  expect Log.lines.any(line => line.contains("--degree"))
 }

@@ -4,6 +4,7 @@ import ./app { App }
 import ./briefing
 import ./class { Graduate }
 import ./dashboard
+import ./degree { Degree }
 import ./journey { Journey }
 import ./roll_call
 import ./scenery
@@ -52,8 +53,12 @@ fn run_if_asked(edit app: App) {
 }
 
 fn briefing_dialog(edit app: App) {
-  ui.dialog("briefing", "The Mortarboards Fly South", width: :fixed(68), () => {
-    briefing.show()
+  ui.dialog("briefing", "The Mortarboards Fly South", width: :fixed(78), () => {
+    briefing.show(app.journey.degree)
+    for each in Degree.all {
+      if ui.is_pressed(:char(each.key)) { app.choose(each) }
+    }
+
     run_if_asked(edit app)
 
     // A dialog takes every key.
@@ -84,8 +89,8 @@ fn flight(edit app: App) {
 fn ending(edit app: App) {
   roll_call.show(app.journey, app.route_number, app.names_read())
   dashboard.keys([("R", "fly this route again"), ("N", "new route"), ("Q", "quit")])
-  if is_letter_pressed('R') { app = App.new(app.route_number) }
-  if is_letter_pressed('N') { app = App.new(random_route()) }
+  if is_letter_pressed('R') { app.restart(app.route_number) }
+  if is_letter_pressed('N') { app.restart(random_route()) }
 }
 
 // The screen shows capitals, so a letter works with or without Shift.

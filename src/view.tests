@@ -13,14 +13,14 @@ const left = "\x1b[D"
 
 type Game { app: App, session: ui.Session, frame: Frame = Frame.new((0, 0)), screen: Text = "" }
 
-fn Game.before_toss(route_number: Int) -> Game {
-  var game = Game { app: App.new(route_number), session: ui.Session.new((80, 24)) }
+fn Game.before_toss(route_number: Int, degree: Degree = :bachelor) -> Game {
+  var game = Game { app: App.new(route_number, degree), session: ui.Session.new((80, 24)) }
   game.press("")
   game
 }
 
-fn Game.new(route_number: Int) -> Game {
-  var game = Game.before_toss(route_number)
+fn Game.new(route_number: Int, degree: Degree = :bachelor) -> Game {
+  var game = Game.before_toss(route_number, degree)
   game.press(" ")
   game
 }
@@ -382,17 +382,18 @@ test "the roll call reads the names in turn, and says where each cap landed" {
   }
 }
 
-test "after the roll call, R flies the same route again and N a new one" {
-  var game = Game.new(-5)
+test "after the roll call, R flies the same route again and N a new one, at the same degree" {
+  degree = each(Degree.all)
+  var game = Game.new(-5, degree)
   game.drift_to_end()
   game.press("r")
-  expect game.app == App.new(-5)
+  expect game.app == App.new(-5, degree)
 
   game.press(" ")
   game.drift_to_end()
   Random.below.answer_next(4000)
   game.press("n")
-  expect game.app == App.new(4001)
+  expect game.app == App.new(4001, degree)
 }
 
 test "nothing moves until the toss, and the Space that starts it doesn't change the leader" {
@@ -404,6 +405,33 @@ test "nothing moves until the toss, and the Space that starts it doesn't change 
   game.press(" ")
   game.wait(5)
   expect game.app.journey.distance == 5 and game.order() == "ABCDEFGHIJK"
+}
+
+test "1, 2 and 3 choose the degree, and the instructions show it and explain the winds" {
+  var game = Game.before_toss(7, each(Degree.all))
+  (key, degree, choice, outlook) = each(
+    ("1", Degree.bachelor, "[1 Bachelor's]", "Still air all the way."),
+    ("2", Degree.master, "[2 Master's]", "3 headwinds and 1 crosswind,"),
+    ("3", Degree.doctor, "[3 Doctorate]", "5 headwinds and 3 crosswinds,"),
+  )
+
+  game.press(key)
+  expect game.screen.contains(choice) and game.screen.count("[") == 1
+  expect game.screen.contains(outlook) and not game.screen.contains("…")
+  expect game.screen.contains("«   A headwind") and game.screen.contains("↑ ↓ A crosswind")
+  expect game.screen.contains("Press Space to toss") and game.screen.starts_with(" Commencement")
+
+  game.press(" ")
+  expect game.app == Game.new(7, degree).app
+}
+
+test "the degree can't be changed after the toss, paused or not" {
+  var game = Game.new(7, :master)
+  game.wait(each(0, 5))
+  game.press(each("", "p"))
+  before = game.app
+  game.press(each("1", "2", "3"))
+  expect game.app == before
 }
 
 test "P stops the clock and the flight's keys" {

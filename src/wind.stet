@@ -2,9 +2,9 @@
 
 // An updraft is a crosswind from below, and a downdraft is one from above. `bend` is how far it
 // lifts a wake in each row of the formation, in hundredths of a level.
-pub table Wind | bend: Int {
-  still        | 0
-  headwind     | 0
-  updraft      | 75
-  downdraft    | -75
+pub table Wind | bend: Int | arrow: Str {
+  still        | 0         | ""
+  headwind     | 0         | "«"
+  updraft      | 75        | "↑"
+  downdraft    | -75       | "↓"
 }
