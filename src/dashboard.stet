@@ -6,21 +6,62 @@ import ./class { Graduate }
 import ./journey { Journey }
 import ./news { Ticker, Urgency }
 import ./route
+import ./wind { Wind }
 
 const faint = Style { dim: true }
 const strong = Style { bold: true }
+const trail = Style { color: :yellow, bold: true }
+const windy = Style { color: :cyan, bold: true }
+
+// The track has two cells for each leg, so the flock's own mark never hides a leg's wind.
+const track_step = route.leg / 2
+
+fn draw_track(edit frame: Frame, journey: Journey) {
+  flown = journey.distance / track_step
+  for step in 0..route.length / track_step {
+    wind = journey.route.wind_at(step * track_step)
+    style = if step < flown { trail } else if wind == :still { faint } else { windy }
+    if step == flown {
+      frame.append(">", trail)
+    } else if wind != :still {
+      frame.append(wind.arrow, style)
+    } else {
+      frame.append(if step < flown { "━" } else { "─" }, style)
+    }
+  }
+
+  frame.append(if journey.distance == route.length { ">" } else { " " }, trail)
+}
+
+table wind_name(wind: Wind) -> Str {
+  :still     => "still air"
+  :headwind  => "headwind"
+  :updraft   => "crosswind"
+  :downdraft => "crosswind"
+}
 
 pub fn progress(journey: Journey) {
-  track = 28
-  flown = journey.distance * track / route.length
   ui.canvas(height: :fixed(1), (edit frame) => {
     frame.put(1, 0, "Commencement ", Style {})
-    frame.append("━".repeat(flown) + ">", Style { color: :yellow, bold: true })
-    frame.append("─".repeat(track - flown), faint)
-    frame.append(" Cape Gown", Style {})
-    frame.put(frame.columns - 21, 0, "{journey.shape.spread.name} V".pad_start(8), strong)
+    draw_track(edit frame, journey)
+    frame.append("Cape Gown", Style {})
+    if journey.flock.flying.first() is some(leader) {
+      wind = leader.wind(journey.route, journey.distance)
+      name = "{wind_name(wind)} {wind.arrow}".trim().pad_start(11)
+      frame.put(frame.columns - 30, 0, name, if wind == :still { faint } else { windy })
+    }
+
+    frame.put(frame.columns - 18, 0, "{journey.shape.spread.name} V".pad_start(8), strong)
     frame.put(frame.columns - 9, 0, "{journey.flock.flying.size} aloft".pad_start(8), strong)
   })
+}
+
+// This lies on the grass at the picture's right, clear of the statue or the beach where a flight
+// ends.
+pub fn draw_milestone(edit frame: Frame, route_number: Int, journey: Journey) {
+  mile = "{journey.distance}".pad_end(4)
+  text = " Route {route_number} · {journey.degree.title} · mile {mile} "
+  frame.put(frame.columns - text.char_count(), frame.rows - 1, text, Style {})
 }
 
 table story_style(urgency: Urgency) -> Style {

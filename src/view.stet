@@ -68,7 +68,7 @@ fn briefing_dialog(edit app: App) {
 
 fn flight(edit app: App) {
   dashboard.progress(app.journey)
-  picture(app.journey)
+  picture(app)
   dashboard.commentary(app.ticker)
   dashboard.roster(app.journey)
   if app.phase == :paused { return dashboard.pause_notice() }
@@ -112,10 +112,12 @@ fn flight_keys(edit app: App) {
   }
 }
 
-fn picture(journey: Journey) {
+fn picture(app: App) {
+  journey = app.journey
   ui.canvas(height: :fixed(stage.rows), (edit frame) => {
     window = Stage { route: journey.route, distance: journey.distance, width: frame.columns }
     scenery.draw(edit frame, window)
     sprites.draw(edit frame, window, journey)
+    dashboard.draw_milestone(edit frame, app.route_number, journey)
   })
 }

@@ -5,6 +5,7 @@ import ./cells { Cell }
 import ./pilot
 import ./route
 import ./sky
+import ./wind { Wind }
 
 const up = "\x1b[A"
 const down = "\x1b[B"
@@ -333,9 +334,84 @@ test "the roster gives each cap's own strength and trend, and marks the leader" 
 test "the top line shows how far the flock has come, and the V's width" {
   fly_clumsily(game => {
     top = game.screen.lines()[0]
-    expect top.count("━") == 28 * game.app.journey.distance / 1440
+    expect top.count("━") == 24 * game.app.journey.distance / 1440
     expect top.contains(" {game.app.journey.shape.spread.name} V ")
   })
+}
+
+table arrow_of(wind: Wind) -> Char? {
+  :still     => none
+  :headwind  => '«'
+  :updraft   => '↑'
+  :downdraft => '↓'
+}
+
+test "the track marks each windy leg, from before the toss to the end" {
+  var game = Game.before_toss(7, each(Degree.all))
+  for flown in 0..=24 {
+    track = game.screen.lines()[0].char_list()[14..]
+    expect track[flown] == '>' and track.count(char => char == '>') == 1
+    for step in 0..24 {
+      line = if step < flown { '━' } else { '─' }
+      wind = game.app.journey.route.winds[step / 2]
+      expect step == flown or track[step] == (arrow_of(wind) else line)
+    }
+
+    if flown == 0 { game.press(" ") }
+    for _ in 0..60 { game.fly_on() }
+    game.press("")
+  }
+}
+
+// Flies for a tick as the pilot that reads the winds would, with no screen.
+fn Game.fly_on(edit self) {
+  now = @app.journey
+  var wanted = copy now
+  pilot.read_winds(edit wanted)
+  if wanted.shape.aim > now.shape.aim { @app.obey(:climb) }
+  if wanted.shape.aim < now.shape.aim { @app.obey(:dive) }
+  if wanted.shape.spread.flare < now.shape.spread.flare { @app.obey(:narrow) }
+  if wanted.shape.spread.flare > now.shape.spread.flare { @app.obey(:widen) }
+  if wanted.flock != now.flock { @app.obey(:call_most_tired) }
+  @app.tick()
+}
+
+test "the top line names the wind where the leader really is, beside the width and the count" {
+  var game = Game.new(7, :doctor), names = Set<Text>(), lagging = 0
+  while game.app.journey.is_flying() {
+    journey = game.app.journey
+    wind = journey.route.wind_at(journey.distance - 25 + spot_of(journey.flock.flying[0]).0)
+    name = match wind {
+      :still => "still air"
+      :headwind => "headwind «"
+      :updraft => "crosswind ↑"
+      :downdraft => "crosswind ↓"
+    }
+
+    if journey.distance % 120 is 0..=9 | 119 {
+      game.press("")
+      ending = "Cape Gown {name} {journey.shape.spread.name} V {journey.flock.flying.size} aloft"
+      expect game.screen.lines()[0].words().list().join(" ").ends_with(ending)
+      names.add(name)
+      if wind != journey.route.wind_at(journey.distance) { lagging += 1 }
+    }
+
+    game.fly_on()
+  }
+
+  expect names.size == 4 and lagging > 0
+}
+
+test "the route, the degree and the mile are shown during the flight" {
+  number = each(7, Int.min_value())
+  (degree, title) =
+    each((Degree.bachelor, "Bachelor's"), (Degree.master, "Master's"), (Degree.doctor, "Doctorate"))
+  var game = Game.new(number, degree)
+  for mile in 0..=1440 by 144 {
+    expect game.screen.lines()[19].trim().ends_with("Route {number} · {title} · mile {mile}")
+    for _ in 0..144 { game.fly_on() }
+    game.press("")
+  }
 }
 
 test "a warning stands out from the chatter" {
