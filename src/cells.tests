@@ -1,5 +1,5 @@
 // Reads a frame back for tests, with the styles that `Frame.text` leaves out.
-import extra/tui { Frame, Run, Style }
+import extra/tui { Color, Frame, Run, Style }
 
 pub data Cell { char: Char, style: Style }
 
@@ -13,4 +13,11 @@ fn row_of(runs: [Run], columns: Size) -> List<Cell> {
 // The rows are from the top.
 pub fn of(frame: Frame) -> List<List<Cell>> {
   frame.runs().map(runs => row_of(runs, frame.columns))
+}
+
+// What a terminal with 16 colors shows for this one. The bright ones are numbered from 8.
+pub fn in_16_colors(color: Color) -> Color {
+  var pane = tui.Pane.new(1, 1, 0)
+  _ = pane.push(tui.format_runs([Run { text: "x", style: Style { color } }], :ansi16))
+  of(pane.frame(0))[0][0].style.color
 }

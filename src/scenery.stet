@@ -11,6 +11,9 @@ const rain: Color = :rgb(190, 208, 236)
 const thundercloud: Color = :rgb(52, 56, 78)
 const lightning: Color = :rgb(255, 232, 110)
 
+// In 16 colors the sky is cyan, blue or red by turns, and this is black. A bluer one would vanish.
+const breeze: Color = :rgb(44, 50, 60)
+
 pub fn draw(edit frame: Frame, stage: Stage) {
   for level in ground..levels {
     for column in stage.left()..stage.right() {
@@ -19,6 +22,7 @@ pub fn draw(edit frame: Frame, stage: Stage) {
   }
 
   draw_clouds(edit frame, stage)
+  draw_winds(edit frame, stage)
   town.draw(edit frame, stage)
   draw_hazards(edit frame, stage)
 }
@@ -32,6 +36,22 @@ fn draw_clouds(edit frame: Frame, stage: Stage) {
     level = 4 + scatter(index + 1000, 10)
     stage.sketch(edit frame, column, level + 1, "   .--.", cloud)
     stage.sketch(edit frame, column, level, ".-(    )-.", cloud)
+  }
+}
+
+// A dotted line stands at the first mile of each new wind, and arrows fill a windy leg. The hazards
+// and the caps are drawn later, so these hide neither.
+fn draw_winds(edit frame: Frame, stage: Stage) {
+  for column in stage.left()..stage.right() {
+    wind = stage.route.wind_at(column)
+    is_edge = wind != stage.route.wind_at(column - 1)
+    for level in 0..levels {
+      if is_edge {
+        stage.sketch(edit frame, column, level, "┊", breeze)
+      } else if level % 3 == 1 and (column + 6 * (level % 2)).floor_mod(12) == 2 {
+        stage.sketch(edit frame, column, level, wind.arrow, breeze)
+      }
+    }
   }
 }
 

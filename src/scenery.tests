@@ -1,5 +1,6 @@
 import random
 import ./cells
+import ./degree { Degree }
 import ./route { Air, Route }
 import ./stage { rows }
 
@@ -10,7 +11,8 @@ fn looks_like(cell: cells.Cell) -> Air {
 
 test "a cell looks like a steeple or a squall exactly where one would hurt" {
   var rng = random.new(each(1..=3))
-  flown = Route.new(edit rng)
+  var flown = Route.new(edit rng)
+  flown.winds = each(Degree.bachelor, Degree.doctor).random_winds(edit rng)
   width = each(80, 133)
   for distance in 0..=route.length by 37 {
     var frame = Frame.new((width, rows))
@@ -22,4 +24,48 @@ test "a cell looks like a steeple or a squall exactly where one would hurt" {
       }
     }
   }
+}
+
+test "the sky shows where each wind begins and ends, and its direction" {
+  var rng = random.new(each(1..=3))
+  var flown = Route.new(edit rng)
+  flown.winds = each(Degree.all).random_winds(edit rng)
+  for leg in 0..=12 {
+    // The window is the last 25 miles of one leg, and the first 55 of the next.
+    var frame = Frame.new((80, rows))
+    draw(edit frame, Stage { route: flown, distance: 120 * leg, width: 80 })
+    (behind, ahead) = (flown.winds.get(leg - 1) else :still, flown.winds.get(leg) else :still)
+    var arrows = [Text(), Text()]
+
+    // The lowest level is left out, since a statue's head may be in front of the line there.
+    for line in cells.of(frame)[..levels - 1] {
+      for column, cell in line {
+        expect (cell.char == '┊') == (column == 25 and behind != ahead)
+        if cell.char is '«' | '↑' | '↓' {
+          arrows[if column < 25 { 0 } else { 1 }].push_char(cell.char)
+        }
+      }
+    }
+
+    for side, wind in [behind, ahead] {
+      expect arrows[side] == wind.arrow.repeat(arrows[side].char_count())
+      expect wind == :still or arrows[side].char_count() >= 4
+    }
+  }
+}
+
+// Whether this is black in 16 colors, and the sky never is.
+fn stands_out_in_16_colors(color: Color) -> Bool {
+  for distance in 0..=route.length by 60 {
+    stage = Stage { route: Route { passages: [] }, distance, width: 80 }
+    for level in ground..levels {
+      if cells.in_16_colors(stage.daylight(level)) == :black { return false }
+    }
+  }
+
+  cells.in_16_colors(color) == :black
+}
+
+test "the winds' marks stand out in 16 colors, from noon to sunset" {
+  expect stands_out_in_16_colors(breeze)
 }

@@ -174,8 +174,8 @@ fn Game.is_covered(self, place: Size) -> Bool {
 }
 
 // Flies badly enough to meet every kind of trouble, and looks at the screen after each tick.
-fn fly_clumsily(look: fn(Game)) {
-  var game = Game.new(6)
+fn fly_clumsily(degree: Degree = :bachelor, look: fn(Game)) {
+  var game = Game.new(6, degree)
   keys = [" ", up + up, "e", left + left, "\r", down + down + down, right + right, up]
   while game.app.journey.is_flying() {
     look(game)
@@ -210,6 +210,23 @@ test "each cap is drawn where it really is, even when that's far from its place"
   })
 
   expect behind_or_ahead > 100 and above_or_below > 100
+}
+
+test "no wind's mark hides any part of a cap" {
+  var crossings = 0
+  fly_clumsily(:doctor, game => {
+    journey = game.app.journey
+    shown = cells.of(game.frame)
+    for place, flier in journey.flock.flying {
+      (column, row) = spot_of(flier)
+      sprite = shown[row][column - 2..column + 2]
+      expect not sprite.any(cell => cell.char is '┊' | '«' | '↑' | '↓')
+      expect game.is_covered(place) or sprite[2].char == flier.graduate.initial
+      if shown[1..17].any(line => line[column].char == '┊') { crossings += 1 }
+    }
+  })
+
+  expect crossings > 20
 }
 
 test "the marker ahead of the leader shows where it's being steered" {
