@@ -3,6 +3,7 @@ import ./cells
 import ./degree { Degree }
 import ./route { Air, Route }
 import ./stage { rows }
+import ./statue { Statue }
 
 fn looks_like(cell: cells.Cell) -> Air {
   if cell.style.color == slate { return :steeple }
@@ -68,4 +69,14 @@ fn stands_out_in_16_colors(color: Color) -> Bool {
 
 test "the winds' marks stand out in 16 colors, from noon to sunset" {
   expect stands_out_in_16_colors(breeze)
+}
+
+test "every statue stands out in 16 colors" {
+  var frame = Frame.new((80, rows))
+  distance = each(Statue.all).column()
+  draw(edit frame, Stage { route: Route { passages: [] }, distance, width: 80 })
+
+  figure = cells.of(frame)[levels - 1..levels + 2].flat_map(line => copy line[24..=26])
+  inks = figure.filter(cell => cell.char != ' ').map(cell => cell.style.color)
+  expect inks.size >= 3 and inks.all(ink => ink == inks[0]) and stands_out_in_16_colors(inks[0])
 }

@@ -9,9 +9,11 @@ pub const perch_level = 1
 
 const grass: Color = :rgb(92, 146, 84)
 const foam: Color = :rgb(214, 236, 250)
-const bronze: Color = :rgb(22, 92, 80)
 const granite: Color = :rgb(206, 204, 198)
 const engraving: Color = :rgb(48, 46, 52)
+
+// In 16 colors this is black. A greener bronze would be cyan, and a browner one red, as the sky is.
+const bronze: Color = :rgb(56, 46, 36)
 
 // Each of these stands on a lot of its own.
 data Building { top: Text, bottom: Text, top_color: Color, bottom_color: Color }
