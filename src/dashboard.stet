@@ -76,6 +76,13 @@ pub fn commentary(ticker: Ticker) {
   })
 }
 
+// A wind's warning mustn't be missed, so if another story has its line, it goes on the grass above.
+pub fn draw_displaced_forecast(edit frame: Frame, ticker: Ticker, journey: Journey) {
+  if news.forecast(journey) is some(text) and ticker.story?.text != text {
+    frame.put(0, frame.rows - 1, " {text} ", story_style(:warning))
+  }
+}
+
 const bar_width = 6
 const eighths = ["", "▏", "▎", "▍", "▌", "▋", "▊", "▉"]
 

@@ -35,6 +35,22 @@ fn advice(flier: Cap, journey: Journey) -> Text {
   }
 }
 
+// How many miles ahead a wind is announced.
+const notice = 30
+
+// The warning for the next leg, for as long as that's within notice and has a wind.
+pub fn forecast(journey: Journey) -> Text? {
+  is_near = journey.distance % route.leg >= route.leg - notice
+  if not is_near or not journey.is_flying() { return none }
+
+  match journey.route.wind_at(journey.distance + notice) {
+    :still => none
+    :headwind => "Headwind ahead! Fly wide."
+    :updraft => "Crosswind ahead, from below! Fly tight."
+    :downdraft => "Crosswind ahead, from above! Fly tight."
+  }
+}
+
 fn warning(before: Journey, after: Journey) -> Text? {
   if newly_in(:steeple, before, after) is some(flier) {
     return "BONG! {flier.graduate.first_name} has found a steeple."
@@ -45,8 +61,11 @@ fn warning(before: Journey, after: Journey) -> Text? {
     return "{flier.graduate.first_name} is nearly spent! {advice(flier, after)}"
   }
 
-  flier = try newly_in(:squall, before, after)
-  "{flier.graduate.first_name} is getting soaked."
+  if newly_in(:squall, before, after) is some(flier) {
+    return "{flier.graduate.first_name} is getting soaked."
+  }
+
+  if forecast(before) is none { forecast(after) } else { none }
 }
 
 fn chatter(before: Journey, after: Journey) -> Text? {

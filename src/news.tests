@@ -172,3 +172,24 @@ test "farewells don't queue" {
   for _ in 0..reading_ticks { ticker.tick() }
   expect ticker.story is none
 }
+
+test "each windy leg is announced once, thirty miles ahead, even as the lead changes" {
+  var journey = Journey.new(7, :doctor), miles = List<Int>()
+  while journey.is_flying() {
+    before = copy journey
+    pilot.read_winds(edit journey)
+    if journey.distance % 120 == 91 { journey.call_back(0) }
+    journey.tick()
+    if between(before, journey) is some(story) and story.text.contains("wind ahead") {
+      expect story.urgency == :warning
+      miles.push(journey.distance)
+    }
+  }
+
+  var expected = List<Int>()
+  for leg, wind in journey.route.winds {
+    if wind != :still { expected.push(120 * leg - 30) }
+  }
+
+  expect miles == expected and miles.size == 8
+}

@@ -119,5 +119,6 @@ fn picture(app: App) {
     scenery.draw(edit frame, window)
     sprites.draw(edit frame, window, journey)
     dashboard.draw_milestone(edit frame, app.route_number, journey)
+    dashboard.draw_displaced_forecast(edit frame, app.ticker, journey)
   })
 }

@@ -2,6 +2,7 @@
 import extra/tui { Color, Frame }
 import ./cap { Cap }
 import ./cells { Cell }
+import ./news { Urgency }
 import ./pilot
 import ./route
 import ./sky
@@ -429,6 +430,54 @@ test "the route, the degree and the mile are shown during the flight" {
     for _ in 0..144 { game.fly_on() }
     game.press("")
   }
+}
+
+table warning_of(wind: Wind) -> Str? {
+  :still     => none
+  :headwind  => "Headwind ahead! Fly wide."
+  :updraft   => "Crosswind ahead, from below! Fly tight."
+  :downdraft => "Crosswind ahead, from above! Fly tight."
+}
+
+test "a headwind from mile 120 is announced in the commentary at mile 90" {
+  var number = 1
+  while Journey.new(number, :master).route.winds[1..3] != [:headwind, :still] { number += 1 }
+
+  var game = Game.new(number, :master)
+  for _ in 0..89 { game.fly_on() }
+  game.press("")
+  expect not game.screen.contains("ahead")
+
+  game.wait(1)
+  expect game.screen.lines()[20].trim() == "Headwind ahead! Fly wide."
+}
+
+test "each wind's warning is on the screen for its thirty miles, whatever else is being told" {
+  var rivals = Set<Urgency>()
+  for number in 1..=6 {
+    var game = Game.new(number, :doctor)
+    while game.app.journey.is_flying() {
+      journey = game.app.journey
+      if journey.distance % 120 is 0 | 89 | 90 | 100 | 119 {
+        game.press("")
+        next = journey.route.winds.get(journey.distance / 120 + 1) else :still
+        due = if journey.distance % 120 >= 90 { warning_of(next) } else { none }
+        expect game.screen.count(" ahead") == if due is none { 0 } else { 1 }
+        if due is some(text) {
+          expect game.screen.lines()[19..=20].any(line => line.starts_with(" {text}"))
+          expect game.screen.contains("Route {number} · Doctorate")
+          if game.app.ticker.story is some(story) and story.text != text {
+            expect game.screen.lines()[20].trim() == story.text
+            rivals.add(story.urgency)
+          }
+        }
+      }
+
+      if number % 2 == 0 { game.fly_on() } else { game.app.tick() }
+    }
+  }
+
+  expect rivals.has(:farewell) and rivals.has(:warning)
 }
 
 test "a warning stands out from the chatter" {
