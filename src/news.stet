@@ -1,7 +1,9 @@
 // The line of commentary under the picture. It's worked out from what has just changed.
 import ./cap { Cap }
+import ./formation { Spread, row_of }
 import ./journey { Journey }
 import ./route { Air }
+import ./wind { Wind }
 
 // The least pressing comes first.
 pub type Urgency = chatter | warning | farewell
@@ -22,21 +24,40 @@ fn newly_in(air: Air, before: Journey, after: Journey) -> Cap? {
   newly(before, after, (flier, journey) => flier.air(journey.route, journey.distance) == air)
 }
 
+// How many miles ahead the commentary looks for a change in the wind.
+const notice = 30
+
 fn advice(flier: Cap, journey: Journey) -> Text {
-  can_drop_back =
-    journey.flock.place_of(flier.graduate) is some(place) and not journey.flock.is_at_back(place)
-  if can_drop_back { return "Press {flier.graduate.initial} to call them back." }
+  place = journey.flock.place_of(flier.graduate) else panic("a cap is fading on its statue")
+  wind = flier.wind(journey.route, journey.distance)
+  if not journey.flock.is_at_back(place) {
+    // In a wind, the back of a V of the wrong width may be no better than the middle.
+    press = if wind == :still { "Press" } else { "Fly {width_for(wind)}, and press" }
+    return "{press} {flier.graduate.initial} to call them back."
+  }
 
   // To rest, a cap needs two rows ahead of it, and a wing that isn't flattened by the sky's edge.
+  later = journey.route.wind_at(min(flier.column(journey.distance) + notice, route.length - 1))
   match journey.flock.flying.size {
     1 => "And all alone."
     2 | 3 => "Too few are left to give them a rest."
-    else => "Fly wide and level, in mid-sky, to let them rest."
+    _ if width_for(wind) != width_for(later) =>
+      "Fly {width_for(wind)} for now, and {width_for(later)} when their wind changes."
+    _ if can_rest_in(wind, place) and can_rest_in(later, place) =>
+      "Fly {width_for(wind)} and level, in mid-sky, to let them rest."
+    else => "Fly tight and level, in mid-sky, to spare them."
   }
 }
 
-// How many miles ahead a wind is announced.
-const notice = 30
+fn width_for(wind: Wind) -> Spread {
+  if wind.is_crosswind() { :tight } else { :wide }
+}
+
+// On the wing that a crosswind bends the wakes away from, it takes three rows ahead and not two.
+fn can_rest_in(wind: Wind, place: Size) -> Bool {
+  is_upper = place % 2 == 1
+  row_of(place) > 2 or wind != (if is_upper { :downdraft } else { :updraft })
+}
 
 // The warning for the next leg, for as long as that's within notice and has a wind.
 pub fn forecast(journey: Journey) -> Text? {

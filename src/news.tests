@@ -193,3 +193,80 @@ test "each windy leg is announced once, thirty miles ahead, even as the lead cha
 
   expect miles == expected and miles.size == 8
 }
+
+// What this cap would pay in a level V of this width in mid-sky, after five seconds of one wind.
+fn effort_in(wind: Wind, spread: Spread, place: Size, journey: Journey) -> Int {
+  var shape = Formation.new(800), flock = copy journey.flock
+  while shape.spread != spread { shape.narrow() }
+  for _ in 0..50 { flock.fly(shape, Route { passages: [], winds: [wind] }, 100) }
+
+  flock.flying[place].effort
+}
+
+fn is_best_width(name: Str, wind: Wind, place: Size, journey: Journey) -> Bool {
+  advised = Spread.from_name(name) else return false
+  effort = effort_in(wind, advised, place, journey)
+  Spread.all.all(other => effort <= effort_in(wind, other, place, journey))
+}
+
+// Follows what's said to the cap in this place, and returns the advice's kind.
+fn check_advice(text: Str, place: Size, journey: Journey) -> Text {
+  flier = journey.flock.flying[place]
+  mile = flier.column(journey.distance)
+  (now, later) = (journey.route.wind_at(mile), journey.route.wind_at(min(mile + 30, 1439)))
+  words = text.words().list()
+  expect "Cleo is nearly spent! {text}".size < 80
+
+  if can_be_called_back(flier.graduate, journey) {
+    (press, spread) = match now {
+      :still => ("Press", Spread.wide)
+      :headwind => ("Fly wide, and press", Spread.wide)
+      else => ("Fly tight, and press", Spread.tight)
+    }
+
+    expect text == "{press} {flier.graduate.initial} to call them back."
+
+    var called = copy journey
+    called.call_back(place)
+    back = called.flock.place_of(flier.graduate) else panic("it settled")
+    effort = effort_in(now, spread, back, called)
+    expect effort < 0 or effort < effort_in(now, spread, place, journey)
+    return press
+  }
+
+  if words[0] != "Fly" {
+    expect Spread.all.all(spread => effort_in(now, spread, place, journey) >= 0)
+    return text
+  }
+
+  later_width = if text.contains("for now") { words[5] } else { words[1] }
+  expect is_best_width(words[1], now, place, journey)
+  expect is_best_width(later_width, later, place, journey)
+
+  spread = Spread.from_name(words[1]) else panic("that isn't a width")
+  rests = [now, later].all(wind => effort_in(wind, spread, place, journey) < 0)
+  expect text.contains("let them rest") == (rests and words[1] == later_width)
+  text
+}
+
+test "advice to a fading cap works in its own wind, and in the one that's coming to it" {
+  set_time_limit(120s)
+  var kinds = Set<Text>()
+  for number in 1..=150 {
+    var journey = Journey.new(number, :doctor)
+    while journey.is_flying() {
+      pilot.steer(edit journey, Spread.all[number % 4])
+      if number % 3 > 0 { pilot.rotate(edit journey, 10 * (number % 3)) }
+
+      before = copy journey
+      journey.tick()
+      story = between(before, journey) else continue
+      (name, some(text)) = story.text.cut_text(" is nearly spent! ") else continue
+      place = journey.flock.flying.find_where(flier => flier.graduate.first_name == name)
+        else panic("{name} isn't flying")
+      kinds.add(check_advice(text, place, journey))
+    }
+  }
+
+  expect kinds.size == 10
+}

@@ -8,3 +8,5 @@ pub table Wind | bend: Int | arrow: Str {
   updraft      | 75        | "↑"
   downdraft    | -75       | "↓"
 }
+
+pub fn Wind.is_crosswind(self) -> Bool { @bend != 0 }
