@@ -2,7 +2,7 @@
 import ./class { Graduate, class_size }
 import ./degree { Degree }
 import ./flock { is_rightful_leader, is_unmoved }
-import ./journey { Journey }
+import ./journey { Journey, Mark }
 import ./news { Ticker }
 
 // The roll call reads a name in this many ticks.
@@ -17,6 +17,8 @@ pub type App {
   pub readonly ticker: Ticker,
   pub phase: Phase = :before_toss,
   roll_call_ticks: Size = 0,
+  // The best mark for each route's number and degree, since the program started.
+  best_marks: Map<(Int, Degree), Mark> = Map(),
 }
 
 pub type Command = climb | dive | widen | narrow | relieve_leader | call_most_tired | call(Graduate)
@@ -27,7 +29,12 @@ pub fn App.new(route_number: Int, degree: Degree = :bachelor) -> App {
 }
 
 // Gets ready for another flight at the same degree.
-pub fn App.restart(edit self, route_number: Int) { self = App.new(route_number, @journey.degree) }
+pub fn App.restart(edit self, route_number: Int) {
+  claim @route_number == route_number and @journey.degree == old @journey.degree
+  claim @best_marks == old @best_marks
+
+  self = App { ..App.new(route_number, @journey.degree), best_marks: @best_marks }
+}
 
 pub fn App.choose(edit self, degree: Degree) {
   // After the toss, it's too late.
@@ -72,6 +79,9 @@ pub fn App.obey(edit self, command: Command) {
 
 pub fn App.names_read(self) -> Size { @roll_call_ticks / ticks_per_name }
 
+// This is 0 until a flight of this route and degree has ended.
+pub fn App.best_mark(self) -> Mark { @best_marks.get((@route_number, @journey.degree)) else 0 }
+
 // This is only for the claim below.
 fn ticked(take journey: Journey) -> Journey {
   if not journey.is_over() { journey.tick() }
@@ -80,6 +90,19 @@ fn ticked(take journey: Journey) -> Journey {
 
 pub fn App.tick(edit self) {
   claim @journey == ticked(old @journey)
+
+  // A flight's mark counts as soon as it ends, and only for its own route and degree.
+  claim if @journey.is_over() and not (old @journey).is_over() {
+    @best_mark() == max((old self).best_mark(), @journey.mark())
+  } else {
+    @best_marks == old @best_marks
+  }
+
+  claim every other: (Int, Degree) {
+    other == (@route_number, @journey.degree)
+      or @best_marks.get(other) == (old @best_marks).get(other)
+  }
+
   claim never panics
   claim terminates
 
@@ -92,6 +115,9 @@ pub fn App.tick(edit self) {
   @journey.tick()
   @ticker.tick()
   @report_since(before)
+  if @journey.is_over() {
+    @best_marks[(@route_number, @journey.degree)] = max(@best_mark(), @journey.mark())
+  }
 }
 
 fn App.report_since(edit self, before: Journey) {

@@ -153,3 +153,15 @@ spec fn Journey.is_true(self, graduate: Graduate, landing: Landing) -> Bool {
       @flock.settled.any(each => each.cap.graduate == graduate and each.statue == perch)
   }
 }
+
+pub type Mark = Int where 0 <= it <= 100
+
+pub fn Journey.mark(self) -> Mark {
+  require @is_over()
+  claim result
+    == 5 * @flock.flying.size + 45 * @flock.flying.sum(cap => cap.strength) / (11 * 30_000)
+
+  arrivals = @flock.flying
+  strength = arrivals.sum(cap => Int(cap.strength))
+  5 * arrivals.size + 45 * strength / (class_size * full_strength)
+}

@@ -248,3 +248,19 @@ test "at Doctorate, one width for every wind brings home fewer than six" {
 test "at Doctorate, reading the winds brings home more than eight" {
   expect arrivals_in_40_doctorates((edit flown) => pilot.read_winds(edit flown)) > 8 * 40
 }
+
+// A journey that has ended with this many caps at Cape Gown, each with this strength.
+fn ended_with(arrivals: Size, strength: Strength) -> Journey {
+  start = Journey.new(1)
+  strengths: List<Strength> =
+    List.filled_by(class_size, place => if place < arrivals { strength } else { 0 })
+  var flock = Flock.new(start.shape, strengths)
+  flock.settle_exhausted(route.length)
+  Journey { ..start, flock, distance: route.length, landing_ticks: landing_time }
+}
+
+test "the mark is five for each arrival, and up to 45 for their strength, rounded down" {
+  expect ended_with(9, 15_000).mark() == 63
+  expect ended_with(11, 30_000).mark() == 100 and ended_with(11, 29_999).mark() == 99
+  expect ended_with(1, 1).mark() == 5 and ended_with(0, 1).mark() == 0
+}

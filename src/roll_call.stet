@@ -2,7 +2,7 @@
 import extra/term_ui as ui
 import extra/tui { Style }
 import ./class { Graduate, class_size }
-import ./journey { Journey, Landing }
+import ./journey { Journey, Landing, Mark }
 
 fn verdict(arrivals: Size) -> Str {
   match arrivals {
@@ -28,10 +28,10 @@ fn line(graduate: Graduate, landing: Landing) {
   })
 }
 
-pub fn show(journey: Journey, route_number: Int, names_read: Size) {
+pub fn show(journey: Journey, route_number: Int, names_read: Size, best: Mark) {
   roll = journey.roll_call()
   arrivals = roll.count(((_, landing)) => landing == :cape_gown)
-  ui.panel("Roll call for route {route_number}", height: :fill, () => {
+  ui.panel("Roll call for route {route_number} ({journey.degree.title})", height: :fill, () => {
     ui.column(gap: 1, padding: (4, 2), () => {
       ui.column(height: :fixed(class_size), () => {
         for (graduate, landing) in roll.first_items(names_read) { line(graduate, landing) }
@@ -40,6 +40,7 @@ pub fn show(journey: Journey, route_number: Int, names_read: Size) {
       if names_read >= class_size {
         ui.label("{arrivals} of {class_size} reached Cape Gown.")
         ui.label(verdict(arrivals), style: Style { color: :yellow, bold: true })
+        ui.label("Mark: {journey.mark()} out of 100. Best for this route and degree: {best}.")
       }
     })
   })

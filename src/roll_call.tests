@@ -2,8 +2,9 @@ import ./pilot
 
 fn screen_of(journey: Journey) -> List<Text> {
   var session = ui.Session.new((80, 23))
-  frame =
-    session.render((edit provider) => with ui.View = edit provider { show(journey, 1, class_size) })
+  frame = session.render((edit provider) => with ui.View = edit provider {
+    show(journey, 1, class_size, 100)
+  })
 
   frame.text().lines().map(row => "{row}")
 }

@@ -87,7 +87,7 @@ fn flight(edit app: App) {
 
 // None of the flight's keys does anything here, so a late press can't skip the roll call.
 fn ending(edit app: App) {
-  roll_call.show(app.journey, app.route_number, app.names_read())
+  roll_call.show(app.journey, app.route_number, app.names_read(), app.best_mark())
   dashboard.keys([("R", "fly this route again"), ("N", "new route"), ("Q", "quit")])
   if is_letter_pressed('R') { app.restart(app.route_number) }
   if is_letter_pressed('N') { app.restart(random_route()) }

@@ -524,18 +524,81 @@ test "the roll call reads the names in turn, and says where each cap landed" {
   }
 }
 
+// Whether everything but the best marks is as it would be if the program had just started.
+fn Game.is_like_new(self, route_number: Int, degree: Degree) -> Bool {
+  fresh = App.new(route_number, degree)
+  (@app.route_number, @app.journey, @app.ticker, @app.phase, @app.names_read())
+    == (route_number, fresh.journey, fresh.ticker, fresh.phase, fresh.names_read())
+}
+
 test "after the roll call, R flies the same route again and N a new one, at the same degree" {
   degree = each(Degree.all)
   var game = Game.new(-5, degree)
   game.drift_to_end()
   game.press("r")
-  expect game.app == App.new(-5, degree)
+  expect game.is_like_new(-5, degree)
 
   game.press(" ")
   game.drift_to_end()
   Random.below.answer_next(4000)
   game.press("n")
-  expect game.app == App.new(4001, degree)
+  expect game.is_like_new(4001, degree)
+}
+
+// Tosses the caps, flies them well or leaves them alone, and returns the roll call's last line.
+fn Game.last_line(edit self, flies_well: Bool) -> Text {
+  @press(" ")
+  while not @app.journey.is_over() {
+    if flies_well { @fly_on() } else { @app.tick() }
+  }
+
+  @press("")
+  expect not @screen.contains("Mark")
+
+  @wait(44)
+  expect not @screen.contains("…")
+  rows = @screen.lines()[..22].map(line => line.replace("│", ""))
+  last = rows.last_where(row => not row.is_blank()) else panic("the roll call is blank")
+  last.trim()
+}
+
+fn marked(mark: Int, best: Int) -> Text {
+  "Mark: {mark} out of 100. Best for this route and degree: {best}."
+}
+
+test "the roll call names the degree, and ends with the mark and the best for route and degree" {
+  var game = Game.before_toss(7, :master)
+  first = game.last_line(flies_well: true)
+  mark = game.app.journey.mark()
+  expect mark > 50 and first == marked(mark, mark)
+  expect game.screen.contains("Roll call for route 7 (Master's)")
+
+  game.press("r")
+  expect game.last_line(flies_well: false) == marked(0, mark)
+
+  game.press("r3")
+  expect game.last_line(flies_well: false) == marked(0, 0)
+  expect game.screen.contains("Roll call for route 7 (Doctorate)")
+
+  Random.below.answer_next(4000)
+  game.press("n2")
+  expect game.last_line(flies_well: false) == marked(0, 0)
+
+  Random.below.answer_next(6)
+  game.press("n")
+  expect game.last_line(flies_well: false) == marked(0, mark)
+}
+
+test "a better mark replaces the best, even if its roll call is skipped" {
+  var game = Game.before_toss(1)
+  expect game.last_line(flies_well: false) == marked(0, 0)
+
+  game.press("r ")
+  while not game.app.journey.is_over() { game.fly_on() }
+  mark = game.app.journey.mark()
+  game.press("")
+  game.press("r")
+  expect mark > 50 and game.last_line(flies_well: false) == marked(0, mark)
 }
 
 test "nothing moves until the toss, and the Space that starts it doesn't change the leader" {
