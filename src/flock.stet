@@ -92,12 +92,14 @@ fn strongest_in_row(flying: [Cap], row: Size) -> Size {
   }
 }
 
-// Whether this cap was in the row behind the leader, and no cap in that row was stronger.
+// Whether this cap was in the row behind the leader, and no cap in that row was stronger. The upper
+// wing wins a tie.
 pub spec fn is_rightful_leader(cap: Cap, before: [Cap]) -> Bool {
   any next in 1..min(3, before.size) {
     before[next].graduate == cap.graduate
       and before[next].strength == cap.strength
       and every rival in 1..min(3, before.size) { before[rival].strength <= before[next].strength }
+      and (next == 1 or before[1].strength < before[next].strength)
   }
 }
 
@@ -244,11 +246,13 @@ fn Flock.settle(edit self, place: Size, distance: Size) {
   @settled.push(Settled { cap, distance, statue: statue.next_from(cap.column(distance)) })
 }
 
-// Whether the cap in this place is the strongest of the first row that has any strength left.
+// Whether the cap in this place is the strongest of the first row that has any strength left. The
+// upper wing wins a tie.
 spec fn is_next_in_line(place: Int, flying: [Cap]) -> Bool {
   0 <= place < flying.size and flying[place].strength > 0 and every other, cap in flying {
     (if (other + 1) / 2 < (place + 1) / 2 { cap.strength == 0 })
       and (if (other + 1) / 2 == (place + 1) / 2 { cap.strength <= flying[place].strength })
+      and (if other < place { cap.strength < flying[place].strength })
   }
 }
 
