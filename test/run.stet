@@ -29,8 +29,11 @@ fn main() {
   terminal = Exec.stream(child, :input) else panic("it has no terminal")
   var screen = tui.Pane.new(80, 24, 0)
   wait_for(terminal, edit screen, "Press Space to toss")
+  terminal.add("3".bytes)
+  wait_for(terminal, edit screen, "[3 Doctorate]")
   terminal.add(" ".bytes)
   wait_for(terminal, edit screen, "▀A▀")
+  wait_for(terminal, edit screen, "Doctorate · mile")
   terminal.add(" ".bytes)
   wait_for(terminal, edit screen, "takes the lead")
   terminal.add("q".bytes)
