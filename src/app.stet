@@ -37,8 +37,13 @@ pub fn App.restart(edit self, route_number: Int) {
 }
 
 pub fn App.choose(edit self, degree: Degree) {
-  // After the toss, it's too late.
-  claim if old @phase == :before_toss { @journey.degree == degree } else { self == old self }
+  // Only the journey changes, and after the toss it's too late.
+  claim self
+    == if old @phase == :before_toss {
+      App { ..old self, journey: Journey.new(old @route_number, degree) }
+    } else {
+      old self
+    }
 
   if @phase == :before_toss { @journey = Journey.new(@route_number, degree) }
 }
