@@ -1,8 +1,7 @@
 # Notes
 
 ## Open questions
-- The ticket asks for a warning before every windy leg, but a farewell comes before a warning, and what loses out isn't told later. For now a wind's warning that loses the commentary's line is shown just above it, over the grass, until the leg begins. The alternative is to drop it, or to let it cut a farewell short.
-- It doesn't say where "the leader" is while a new one is still moving up. For now the mile on the screen and the warning go by the point of the V, so each warning comes once. The wind that's named is the one that the leading cap really feels.
+- Who takes the rough air when every cap that changes places is red? The ticket spares them all, but SPEC.md and rule 4 say that every change leaves someone in rough air, and the ticket doesn't lift that. For now the rule wins, on just those changes: unless one of them is in rough air already, the strongest of them gets the usual 1.6 seconds, which can still finish it. The alternatives are to make such a change free, or to charge a classmate that didn't move.
 
 ## Rules that must always hold
 1. No two caps are ever assigned the same place in the formation.
@@ -18,11 +17,17 @@
 11. Every route has exactly its degree's winds, with a still first leg and no two headwinds adjoining. Bachelor's has none, Master's has three headwinds and one crosswind, and Doctorate has five and three.
 12. A route has the same steeples, squalls and starting strengths at every degree.
 13. No wind moves a cap, or changes the tolls for rough air, squalls and steeples.
+14. A wind's warning that loses the commentary's line goes on the grass just above it, until the leg begins.
+15. The mile on the screen and the winds' warnings go by the point of the V, so each warning comes once. The wind that's named on the top line is the one that the leading cap really feels.
+16. Sparing a cap doesn't change who gets which place in that change.
+17. A spared cap still pays in full for where it is, for the wind, and for squalls and steeples.
 
 ## Other rules
 - When a cap is called back, those behind it on its wing each move up a row. If the other wing is longer, it then trades with that wing's last cap.
 - Calling a cap that's in the last row already does nothing, and Enter passes over that row.
-- Everyone whose place changed is in rough air for 1.6 seconds. Another change starts that time again.
+- Everyone whose place changed, and who isn't spared, is in rough air for 1.6 seconds. Another change starts that time again.
+- At Master's and Doctorate, a cap that has a quarter of full strength or less at the moment of a change is spared, whether a key or a settling moved it. Rough air that it already had runs down as usual, even if it turned red in it.
+- If that would leave none of the caps that moved in rough air, the strongest of them isn't spared, and of equals it's the one whose new place comes first. Caps that settle in the same tick make one change, and only those that fly on count.
 - A steeple or a squall costs strength for as long as a cap's crown is in it, and a squall also blows the cap about. Neither stops the flock.
 - An exhausted cap takes the first statue that isn't behind it, and never rejoins. Several can share a statue. The last statue, the Registrar, doesn't count as reaching Cape Gown.
 - The route's number also decides how much strength each cap starts with, which is at least three quarters.
@@ -35,6 +40,7 @@
 - The sky's wind marks never hide a cap or a hazard, and everything about the winds reads without color.
 - Thirty miles before each windy leg, the commentary names the wind and the width that suits it: wide for a headwind, and tight for a crosswind.
 - Advice to a fading cap is for the wind at that cap's own mile, and only promises a rest that the cap would get. If the width that suits it changes in the next thirty miles, a cap at the back is told both.
+- Advice that's given during a wind's warning, and names only the other width, says "for now" after that width. For a cap at the back it's a little shorter, to fit the line: "Fly tight for now, level in mid-sky, to let them rest."
 - The commentary tells one story at a time, for up to three seconds: a cap settling comes before a warning, and a warning before chatter. A story that's at least as pressing replaces it at once. What loses out isn't told later.
 - The mark is five for each cap at Cape Gown, plus 45 times their total strength divided by that of eleven caps at full strength, rounded down. It counts toward the best for its route and degree as soon as the roll call opens.
 - Pausing leaves the picture, the commentary and the roster in view.
