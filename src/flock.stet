@@ -71,15 +71,6 @@ pub fn Flock.most_tired(self) -> Size? {
   ahead.find_min_by(cap => cap.strength)
 }
 
-// This is the only way that a cap changes places, so none can do it without the rough air.
-fn trade(edit flying: List<Cap>, one: Size, other: Size) {
-  require one < flying.size and other < flying.size
-
-  flying.swap(one, other)
-  flying[one].rough_ticks = rough_spell
-  flying[other].rough_ticks = rough_spell
-}
-
 // The place of the strongest cap in this row. The upper wing wins a tie.
 fn strongest_in_row(flying: [Cap], row: Size) -> Size {
   require row > 0 and 2 * row - 1 < flying.size
@@ -120,6 +111,22 @@ pub spec fn is_unmoved(flying: [Cap], before: [Cap]) -> Bool {
   }
 }
 
+// Whether each of these caps was flying before, and nothing about it but its place has changed.
+spec fn is_rearranged(flying: [Cap], before: [Cap]) -> Bool {
+  flying.size <= before.size and every cap in flying { before.has(cap) }
+}
+
+// Ends a change of places, by starting rough air for the caps that it moved.
+fn Flock.stir_air(edit self, before: [Cap]) {
+  require @flying.size <= before.size
+
+  for place in 0..@flying.size {
+    if @flying[place].graduate != before[place].graduate {
+      @flying[place].rough_ticks = rough_spell
+    }
+  }
+}
+
 // Sends the cap in this place to the last row, and moves the rest of its wing up. A cap that's
 // there already stays put.
 pub fn Flock.call_back(edit self, place: Size) -> Size {
@@ -143,19 +150,29 @@ pub fn Flock.call_back(edit self, place: Size) -> Size {
   claim is_unmoved(@flying, old @flying)
   claim @settled == old @settled
 
+  before = @flying
+  at = @drop_back(place)
+  @stir_air(before)
+  at
+}
+
+// Makes the moves for `call_back`, and leaves the air as it is.
+fn Flock.drop_back(edit self, place: Size) -> Size {
+  require place < @flying.size
+
   if @is_at_back(place) { return place }
 
   var at = place
   if at == 0 {
     at = strongest_in_row(@flying, 1)
-    trade(edit @flying, 0, at)
+    @flying.swap(0, at)
   }
 
   while at + 2 < @flying.size {
     invariant @flying[at].graduate == (old @flying)[place].graduate
     invariant @flying[at].strength == (old @flying)[place].strength
 
-    trade(edit @flying, at, at + 2)
+    @flying.swap(at, at + 2)
     at += 2
   }
 
@@ -163,7 +180,7 @@ pub fn Flock.call_back(edit self, place: Size) -> Size {
   last = @flying.size - 1
   if row_of(at) == row_of(last) { return at }
 
-  trade(edit @flying, at, last)
+  @flying.swap(at, last)
   last
 }
 
@@ -233,14 +250,14 @@ fn Flock.settle(edit self, place: Size, distance: Size) {
   require distance <= statue.last_column
   claim if place == 0 and @flying.size > 0 { is_rightful_leader(@flying[0], old @flying) }
   claim if place > 0 { @flying.size > 0 and @flying[0] == (old @flying)[0] }
-  claim is_rough_where_changed(@flying, old @flying) and is_unmoved(@flying, old @flying)
+  claim is_rearranged(@flying, old @flying)
   claim @has_only_lost_exhausted(old self, distance)
 
-  at = @call_back(place)
+  at = @drop_back(place)
 
   // The cap beside it in the last row fills the gap, so that the places stay numbered from 0.
   last = @flying.size - 1
-  if at != last { trade(edit @flying, at, last) }
+  if at != last { @flying.swap(at, last) }
 
   cap = @flying.remove(last)
   @settled.push(Settled { cap, distance, statue: statue.next_from(cap.column(distance)) })
@@ -280,7 +297,7 @@ spec fn is_rightly_led(flying: [Cap], before: [Cap]) -> Bool {
 fn Flock.bring_up_heir(edit self) {
   require @flying.size > 0 and @flying[0].strength == 0
   claim @flying.size == (old @flying).size and @flying[0] == (old @flying)[0]
-  claim is_rough_where_changed(@flying, old @flying) and is_unmoved(@flying, old @flying)
+  claim is_rearranged(@flying, old @flying)
   claim @settled == old @settled
 
   // Whoever would now take over from the leader was next in line.
@@ -303,7 +320,7 @@ fn Flock.bring_up_heir(edit self) {
         and every ahead in 0..at { @flying[ahead] == (old @flying)[ahead] }
     }
 
-    trade(edit @flying, at, at - 2)
+    @flying.swap(at, at - 2)
     at -= 2
   }
 }
@@ -320,7 +337,10 @@ pub fn Flock.settle_exhausted(edit self, distance: Size) {
   // This runs in every tick, so if it disturbed anyone for no reason, rough air would never end.
   claim if (old @flying).all(cap => cap.strength > 0) { self == old self }
 
-  if @flying.size > 0 and @flying[0].strength == 0 {
+  if @flying.all(cap => cap.strength > 0) { return }
+
+  before = @flying
+  if @flying[0].strength == 0 {
     @bring_up_heir()
     @settle(0, distance)
   }
@@ -330,4 +350,6 @@ pub fn Flock.settle_exhausted(edit self, distance: Size) {
 
     @settle(place, distance)
   }
+
+  @stir_air(before)
 }
