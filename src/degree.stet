@@ -8,6 +8,9 @@ pub table Degree | key: Char | title: Str   | headwinds: Size | crosswinds: Size
   doctor         | '3'       | "Doctorate"  | 5               | 3
 }
 
+// Whether a cap with a red crown is spared the rough air when its place changes.
+pub fn Degree.spares_fading(self) -> Bool { self != :bachelor }
+
 pub const leg_count = 12
 
 // The numbers are the rule's, so that a change to the table above can't change both.

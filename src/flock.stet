@@ -1,6 +1,7 @@
 // Who has which place in the formation, how places are traded, and who has had to settle.
 import ./cap { Cap, Strength, full_strength, rough_spell, rough_toll }
 import ./class { Graduate, class_size }
+import ./degree { Degree }
 import ./formation { Formation, row_of }
 import ./route { Route }
 import ./sky { Position, cell }
@@ -94,12 +95,47 @@ pub spec fn is_rightful_leader(cap: Cap, before: [Cap]) -> Bool {
   }
 }
 
+spec fn has_moved(place: Int, flying: [Cap], before: [Cap]) -> Bool {
+  0 <= place < min(flying.size, before.size) and flying[place].graduate != before[place].graduate
+}
+
+// The numbers here and below are the rule's, so that a change to the code's can't change both.
+spec fn is_due_mercy(cap: Cap, degree: Degree) -> Bool {
+  (degree == :master or degree == :doctor) and cap.strength <= 7500
+}
+
+// Whether sparing the cap in this place would have left nobody who moved in rough air, and none of
+// them is stronger.
+spec fn is_last_resort(place: Int, flying: [Cap], before: [Cap]) -> Bool {
+  0 <= place < flying.size
+    and before.has(Cap { ..flying[place], rough_ticks: 0 })
+    and every other, cap in flying {
+      if other != place and has_moved(other, flying, before) {
+        cap.rough_ticks == 0 and cap.strength <= flying[place].strength
+      }
+    }
+}
+
 // Whether every cap that has a new place has all 16 ticks of rough air ahead of it, however many it
-// had left. The number is the rule's, so that a change to `rough_spell` can't change both.
-spec fn is_rough_where_changed(flying: [Cap], before: [Cap]) -> Bool {
-  flying.size <= before.size and every place in 0..flying.size {
-    flying[place] == before[place] or flying[place].rough_ticks == 16
+// had left, unless it's spared. A cap that's spared, or that kept its place, is just as it was.
+spec fn is_rough_where_changed(flying: [Cap], before: [Cap], degree: Degree) -> Bool {
+  flying.size <= before.size and every place, cap in flying {
+    if not has_moved(place, flying, before) {
+      cap == before[place]
+    } else if is_due_mercy(cap, degree) {
+      before.has(cap) or cap.rough_ticks == 16 and is_last_resort(place, flying, before)
+    } else {
+      cap.rough_ticks == 16
+    }
   }
+}
+
+// Every change of places leaves one of the caps that moved in rough air, whoever is spared.
+spec fn leaves_someone_rough(flying: [Cap], before: [Cap]) -> Bool {
+  every place in 0..flying.size { not has_moved(place, flying, before) }
+    or any place in 0..flying.size {
+      has_moved(place, flying, before) and flying[place].rough_ticks > 0
+    }
 }
 
 // Whether each of these caps was flying before, at the same spot and with the same strength.
@@ -116,20 +152,29 @@ spec fn is_rearranged(flying: [Cap], before: [Cap]) -> Bool {
   flying.size <= before.size and every cap in flying { before.has(cap) }
 }
 
-// Ends a change of places, by starting rough air for the caps that it moved.
-fn Flock.stir_air(edit self, before: [Cap]) {
+// Ends a change of places, by starting rough air for the caps that it moved and that aren't spared.
+// Every change has to leave someone in rough air, so if that leaves nobody, the strongest takes it.
+fn Flock.stir_air(edit self, before: [Cap], degree: Degree) {
   require @flying.size <= before.size
 
+  var moved = List<Size>()
   for place in 0..@flying.size {
-    if @flying[place].graduate != before[place].graduate {
-      @flying[place].rough_ticks = rough_spell
-    }
+    if @flying[place].graduate == before[place].graduate { continue }
+
+    moved.push(place)
+    is_spared = degree.spares_fading() and @flying[place].condition() == :fading
+    if not is_spared { @flying[place].rough_ticks = rough_spell }
   }
+
+  if moved.any(place => @flying[place].rough_ticks > 0) { return }
+
+  strongest = moved.max_by(place => @flying[place].strength) else return
+  @flying[strongest].rough_ticks = rough_spell
 }
 
 // Sends the cap in this place to the last row, and moves the rest of its wing up. A cap that's
 // there already stays put.
-pub fn Flock.call_back(edit self, place: Size) -> Size {
+pub fn Flock.call_back(edit self, place: Size, degree: Degree = :bachelor) -> Size {
   require place < @flying.size
 
   // When the leader drops back, the strongest cap in the next row takes over.
@@ -144,7 +189,8 @@ pub fn Flock.call_back(edit self, place: Size) -> Size {
   claim every ahead in 0..place { @flying[ahead] == (old @flying)[ahead] }
   claim if not has_row_behind(place, old @flying) { self == old self }
 
-  claim @flying.size == (old @flying).size and is_rough_where_changed(@flying, old @flying)
+  claim @flying.size == (old @flying).size and is_rough_where_changed(@flying, old @flying, degree)
+  claim leaves_someone_rough(@flying, old @flying)
 
   // Nobody jumps to their new place. They still have to fly there.
   claim is_unmoved(@flying, old @flying)
@@ -152,7 +198,7 @@ pub fn Flock.call_back(edit self, place: Size) -> Size {
 
   before = @flying
   at = @drop_back(place)
-  @stir_air(before)
+  @stir_air(before, degree)
   at
 }
 
@@ -326,10 +372,11 @@ fn Flock.bring_up_heir(edit self) {
 }
 
 // Caps that wear out together leave one at a time, from the front.
-pub fn Flock.settle_exhausted(edit self, distance: Size) {
+pub fn Flock.settle_exhausted(edit self, distance: Size, degree: Degree = :bachelor) {
   require distance <= statue.last_column
   claim every cap in @flying { cap.strength > 0 }
-  claim is_rough_where_changed(@flying, old @flying) and is_unmoved(@flying, old @flying)
+  claim is_rough_where_changed(@flying, old @flying, degree) and is_unmoved(@flying, old @flying)
+  claim leaves_someone_rough(@flying, old @flying)
   claim @has_only_lost_exhausted(old self, distance)
 
   claim is_rightly_led(@flying, old @flying)
@@ -351,5 +398,5 @@ pub fn Flock.settle_exhausted(edit self, distance: Size) {
     @settle(place, distance)
   }
 
-  @stir_air(before)
+  @stir_air(before, degree)
 }

@@ -300,3 +300,112 @@ test "a headwind doesn't double the tolls" {
   flock.fly(Formation.new(800), Route { passages: [passage], winds: [:headwind] }, 20)
   expect flock.flying[0].effort == effort
 }
+
+fn Flock.rough_ticks(self) -> List<Int> { @flying.map(cap => Int(cap.rough_ticks)) }
+
+test "rough air that a red cap already had runs down, and isn't started again" {
+  var flock = fresh_flock()
+  flock.flying[3].strength = 5000
+  flock.flying[3].rough_ticks = 10
+  _ = flock.call_back(0, :master)
+  expect flock.place_of(:dev) == 1
+  for ticks in 0..=12 {
+    expect flock.cap_of(:dev).rough_ticks == max(10 - ticks, 0)
+    flock.cruise(1)
+  }
+}
+
+test "a spared cap pays in full for the wind, and for a squall or a steeple" {
+  (passage, toll) =
+    each((Passage { floor: 0, roof: 8 }, 600), (Passage { floor: 10, roof: 16 }, 2500))
+  var flock = fresh_flock()
+  flock.flying[0].strength = 7500
+  _ = flock.call_back(0, :doctor)
+  flock.fly(Formation.new(800), Route { passages: [passage], winds: [:headwind] }, 21)
+  expect flock.cap_of(:ada).effort == 200 + toll
+}
+
+test "if every cap that moves is red, the strongest of them takes the rough air" {
+  (finn, hana, jo, rough) =
+    each((5, 7, 6, "H"), (5, 6, 7500, "J"), (7, 6, 5, "F"), (5, 5, 5, "H"), (6, 5, 6, "J"))
+  var flock = fresh_flock()
+  flock.flying[5].strength = finn
+  flock.flying[7].strength = hana
+  flock.flying[9].strength = jo
+  _ = flock.call_back(5, each(Degree.master, Degree.doctor))
+  expect flock.order() == "ABCDEHGJIFK" and flock.in_rough_air() == rough
+  expect flock.rough_ticks().sum() == 16
+}
+
+test "red caps are all spared if one that moves is in rough air already, but not for a bystander" {
+  (place, expected) =
+    each((7, [0, 0, 0, 0, 0, 0, 0, 0, 0, 3, 0]), (8, [0, 0, 0, 0, 0, 0, 0, 16, 3, 0, 0]))
+  var flock = flock_with([9; class_size])
+  flock.flying[place].rough_ticks = 3
+  _ = flock.call_back(7, :master)
+  expect flock.rough_ticks() == expected
+}
+
+test "a settling that only moves red caps still leaves one of them in rough air" {
+  var flock = flock_with([9, 9, 9, 9, 9, 9, 9, 0, 9, 6, 5])
+  flock.flying[7].rough_ticks = 3  // A cap that leaves doesn't count.
+  flock.settle_exhausted(0, :doctor)
+  expect flock.order() == "ABCDEFGJIK" and flock.in_rough_air() == "J"
+}
+
+test "caps that settle together make one change, so one classmate's rough air is enough" {
+  var flock = flock_with([9, 9, 9, 9, 9, 0, 9, 9000, 0, 6, 5])
+  flock.settle_exhausted(0, :doctor)
+  expect flock.order() == "ABCDEHGJK" and flock.in_rough_air() == "H"
+}
+
+table Vigor | strength: Strength {
+  spent     | 0
+  faint     | 1
+  weak      | 300
+  red       | 7500
+  amber     | 7501
+}
+
+// The rule for rough air, on the same change as it goes at Bachelor's.
+fn Flock.spare(edit self, before: Flock) {
+  var moved = List<Cap>()
+  for place in 0..@flying.size {
+    graduate = @flying[place].graduate
+    if before.place_of(graduate) == place { continue }
+    if @flying[place].strength <= 7500 { @flying[place] = before.cap_of(graduate) }
+    moved.push(@flying[place])
+  }
+
+  moved.sort_by(cap => -cap.strength)
+  if moved.first() is some(strongest) and moved.all(cap => cap.rough_ticks == 0) {
+    @flying[@place_of(strongest.graduate) else panic("it has settled")].rough_ticks = 16
+  }
+}
+
+test "any change goes as at Bachelor's, but for the rough air of red caps" (
+  caps: [(Vigor, u8); class_size],
+  picks: List<u8>,
+) {
+  degree = each(Degree.master, Degree.doctor)
+  var flock = flock_with(caps.map(((vigor, _)) => vigor.strength))
+  for place, (_, rough) in caps {
+    flock.flying[place].rough_ticks = if rough % 8 == 1 { 5 } else { 0 }
+  }
+
+  for pick in picks {
+    before = copy flock
+    var model = copy flock
+    if flock.flying.any(cap => cap.strength == 0) {
+      flock.settle_exhausted(0, degree)
+      model.settle_exhausted(0, :bachelor)
+    } else if not flock.flying.is_empty() {
+      place = pick % flock.flying.size
+      expect flock.call_back(place, degree) == model.call_back(place, :bachelor)
+    }
+
+    model.spare(before)
+    expect flock == model
+    flock.cruise(pick / 8)
+  }
+}

@@ -79,28 +79,30 @@ fn Journey.is_gliding(self) -> Bool {
 }
 
 // These two are only for claims. They tie each change in a journey to the rules that are proved in
-// flock.stet, so that none of those can be skipped, or given the wrong route or distance.
-fn called_back(take flock: Flock, place: Size) -> Flock {
+// flock.stet, so that none of those can be skipped, or given the wrong route, distance or degree.
+fn called_back(take flock: Flock, place: Size, degree: Degree) -> Flock {
   require place < flock.flying.size
 
-  _ = flock.call_back(place)
+  _ = flock.call_back(place, degree)
   flock
 }
 
 fn flown(take flock: Flock, now: Journey) -> Flock {
   flock.fly(now.shape, now.route, now.distance)
-  flock.settle_exhausted(now.distance)
+  flock.settle_exhausted(now.distance, now.degree)
   flock
 }
 
 pub fn Journey.call_back(edit self, place: Size) {
   require place < @flock.flying.size
-  claim @flock == if (old self).is_flying() { called_back(old @flock, place) } else { old @flock }
+  claim @flock
+    == if (old self).is_flying() { called_back(old @flock, place, @degree) } else { old @flock }
+  claim @degree == old @degree
   claim @route == old @route and @shape == old @shape and @ticks_used() == (old self).ticks_used()
   claim never panics
   claim terminates
 
-  if @is_flying() { _ = @flock.call_back(place) }
+  if @is_flying() { _ = @flock.call_back(place, @degree) }
 }
 
 spec fn Journey.ticks_used(self) -> Int { @distance + @landing_ticks }
@@ -111,6 +113,7 @@ pub fn Journey.tick(edit self) {
 
   // The flock pays once for each column, where it is now, and not at all after it has arrived.
   claim @flock == if (old self).is_flying() { flown(old @flock, self) } else { old @flock }
+  claim @degree == old @degree
   claim @route == old @route and (not (old self).is_flying() or @distance == old @distance + 1)
 
   // A tick that panicked would be undone, and one that hung would freeze the screen.
@@ -121,7 +124,7 @@ pub fn Journey.tick(edit self) {
     @distance += 1
     @shape.tick()
     @flock.fly(@shape, @route, @distance)
-    @flock.settle_exhausted(@distance)
+    @flock.settle_exhausted(@distance, @degree)
   } else if @is_gliding() {
     @distance += 1
   } else if not @is_over() {

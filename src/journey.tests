@@ -264,3 +264,87 @@ test "the mark is five for each arrival, and up to 45 for their strength, rounde
   expect ended_with(11, 30_000).mark() == 100 and ended_with(11, 29_999).mark() == 99
   expect ended_with(1, 1).mark() == 5 and ended_with(0, 1).mark() == 0
 }
+
+// Eleven caps in their starting places, in still and open sky. The first few have these strengths,
+// and the rest have 20,000.
+fn level_flight(degree: Degree, first: [Strength]) -> Journey {
+  start = Journey.new(1, degree)
+  strengths: List<Strength> = List.filled_by(class_size, place => first.get(place) else 20_000)
+  Journey { ..start, route: Route { passages: [] }, flock: Flock.new(start.shape, strengths) }
+}
+
+fn Journey.place_of(self, graduate: Graduate) -> Size {
+  @flock.place_of(graduate) else panic("that cap has settled")
+}
+
+fn Journey.cap_of(self, graduate: Graduate) -> cap.Cap { @flock.flying[@place_of(graduate)] }
+
+fn Journey.fly_for(edit self, ticks: Int) {
+  for _ in 0..ticks { @tick() }
+}
+
+// The initial and the ticks left of each cap that's in rough air, from the front.
+fn Journey.rough_air(self) -> Text {
+  rough = @flock.flying.filter(cap => cap.rough_ticks > 0)
+  rough.map(cap => "{cap.graduate.initial}{cap.rough_ticks}").join(" ")
+}
+
+test "a red leader who's called back is spared the rough air, above Bachelor's" {
+  var journey = level_flight(each(Degree.master, Degree.doctor), [7500])
+  journey.call_back(0)
+  expect journey.place_of(:bo) == 0 and journey.rough_air() == "B16 D16 F16 H16 J16"
+
+  journey.tick()
+  expect journey.cap_of(:ada).effort == 100
+
+  journey.fly_for(15)
+  expect journey.cap_of(:ada).strength == 7138
+}
+
+test "a cap that turns red after the change isn't spared, and nobody is at Bachelor's" {
+  (degree, strength, left) = each((Degree.master, 7501, 6659), (Degree.bachelor, 7500, 6658))
+  var journey = level_flight(degree, [strength])
+  journey.call_back(0)
+  expect journey.rough_air() == "B16 D16 F16 H16 J16 A16"
+
+  journey.tick()
+  expect journey.cap_of(:ada).effort == 130 and journey.cap_of(:ada).condition() == :fading
+
+  journey.fly_for(15)
+  expect journey.cap_of(:ada).strength == left
+}
+
+test "a rescue that finishes a cap at Bachelor's saves it at Doctorate" {
+  var plain = level_flight(:bachelor, [20_000, 20_000, 20_000, 300])
+  plain.call_back(3)
+  plain.fly_for(6)
+  expect plain.flock.settled.map(each => (each.cap.graduate, each.statue)) == [(:dev, :founder)]
+
+  var journey = level_flight(:doctor, [20_000, 20_000, 20_000, 300])
+  journey.call_back(3)
+  expect journey.rough_air() == "F16 H16 J16"
+
+  journey.fly_for(40)
+  expect journey.place_of(:dev) == 9 and journey.cap_of(:dev).strength == 2695
+}
+
+test "a red cap takes the lead without rough air" {
+  var journey = level_flight(:master, [20_000, 7000, 6000])
+  journey.call_back(0)
+  expect journey.place_of(:bo) == 0 and journey.rough_air() == "D16 F16 H16 J16 A16"
+}
+
+test "a red cap is spared when a classmate's settling moves it up" {
+  var journey = level_flight(:doctor, [100, 20_000, 20_000, 5000])
+  journey.tick()
+  expect journey.flock.settled.map(each => each.cap.graduate) == [:ada]
+  expect journey.place_of(:bo) == 0 and journey.place_of(:dev) == 1
+  expect journey.rough_air() == "B16 F16 H16 J16 K16"
+}
+
+test "when a classmate settles, it's a cap's strength after that tick that decides" {
+  (strength, rough_ticks) = each((7520, 0), (7521, 16))
+  var journey = level_flight(:master, [100, strength, 7000])
+  journey.tick()
+  expect journey.place_of(:bo) == 0 and journey.cap_of(:bo).rough_ticks == rough_ticks
+}

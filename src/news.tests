@@ -252,7 +252,9 @@ fn check_advice(text: Str, place: Size, journey: Journey) -> Text {
 test "advice to a fading cap works in its own wind, and in the one that's coming to it" {
   set_time_limit(120s)
   var kinds = Set<Text>()
-  for number in 1..=150 {
+
+  // Route 493 is the first on which the best that can be done for a cap is to spare it.
+  for number in List.filled_by(150, index => index + 1) + [493] {
     var journey = Journey.new(number, :doctor)
     while journey.is_flying() {
       pilot.steer(edit journey, Spread.all[number % 4])

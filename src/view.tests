@@ -289,6 +289,19 @@ test "a wobble rocks the cap at every tick, and stops with the rough air" {
   for at in 1..16 { expect poses[at] != poses[at - 1] }
 }
 
+test "a red cap that's called back only wobbles at Bachelor's" {
+  degree = each(Degree.all)
+  var game = Game.new(1, degree)
+  while game.app.journey.flock.flying[0].strength > 7500 { game.app.tick() }
+  game.press(each(" ", "a", "\r"))
+  expect game.screen.contains("≈")
+
+  place = game.app.journey.flock.place_of(:ada) else panic("Ada has settled")
+  (column, row) = spot_of(game.app.journey.flock.flying[place])
+  expect place >= 9
+  expect (cells.of(game.frame)[row][column - 2].char == '≈') == (degree == :bachelor)
+}
+
 test "each steeple's tip is drawn at its own level, and there are no others" {
   var game = Game.new(each(1..=3))
   while game.app.journey.is_flying() {
