@@ -1,6 +1,8 @@
+import ./news
 import ./pilot
 import ./route { Passage, open_sky }
 import ./sky { Position }
+import ./wind { Wind }
 
 fn Journey.arrivals(self) -> Int { @roll_call().count(((_, landing)) => landing == :cape_gown) }
 
@@ -347,4 +349,71 @@ test "when a classmate settles, it's a cap's strength after that tick that decid
   var journey = level_flight(:master, [100, strength, 7000])
   journey.tick()
   expect journey.place_of(:bo) == 0 and journey.cap_of(:bo).rough_ticks == rough_ticks
+}
+
+// These tests of the commentary are here because only this file can put a journey at any mile.
+test "Kofi fades in a headwind, twenty miles before the point of the V leaves it" {
+  (next, advice) = each(
+    (Wind.downdraft, "Fly wide for now, and press K to call them back."),
+    (Wind.still, "Fly wide, and press K to call them back."),
+  )
+
+  var journey = level_flight_with(10, 7501)
+  journey.route.winds = [:still, :headwind, next]
+  while journey.place_of(:kofi) != 2 { journey.call_back(2) }
+
+  var before = copy journey
+  while journey.cap_of(:kofi).condition() != :fading {
+    journey.distance = 219
+    before = journey
+    journey.tick()
+  }
+
+  expect news.between(before, journey)?.text == "Kofi is nearly spent! {advice}"
+}
+
+fn level_flight_with(place: Size, strength: Strength) -> Journey {
+  level_flight(:doctor, List.filled_by(place + 1, at => if at == place {
+    strength
+  } else {
+    20_000
+  }))
+}
+
+// The advice for the cap in this place, if it turns red when the point of the V is at this mile.
+fn advice_at(mile: Distance, place: Size, winds: [Wind]) -> Text {
+  route = Route { passages: [], winds }
+  before = Journey { ..level_flight_with(place, 7501), route, distance: mile - 1 }
+  after = Journey { ..level_flight_with(place, 7500), route, distance: mile }
+  story = news.between(before, after) else panic("nothing was said")
+  story.text.cut_text(" is nearly spent! ").1 else panic("{story.text} isn't advice")
+}
+
+test "advice that names only the other width says it's for now, during a warning and only then" {
+  (mile, now, next, opening) = each(
+    (89, Wind.headwind, Wind.updraft, "Fly wide, and press"),
+    (90, Wind.headwind, Wind.updraft, "Fly wide for now, and press"),
+    (119, Wind.headwind, Wind.downdraft, "Fly wide for now, and press"),
+    (120, Wind.headwind, Wind.downdraft, "Fly wide, and press"),
+    (100, Wind.updraft, Wind.headwind, "Fly tight for now, and press"),
+    (100, Wind.updraft, Wind.downdraft, "Fly tight, and press"),
+    (100, Wind.updraft, Wind.still, "Fly tight, and press"),
+    (100, Wind.still, Wind.updraft, "Press"),
+  )
+
+  expect advice_at(mile, 7, [now, next]) == "{opening} H to call them back."
+}
+
+// The last row is twenty miles behind the point, so it's warned before its own wind is near.
+test "a cap at the back is told that the other width is for now, and it still fits the line" {
+  (mile, now, next, text) = each(
+    (89, Wind.still, Wind.updraft, "Fly wide and level, in mid-sky, to let them rest."),
+    (90, Wind.still, Wind.updraft, "Fly wide for now, level in mid-sky, to let them rest."),
+    (109, Wind.updraft, Wind.headwind, "Fly tight for now, level in mid-sky, to let them rest."),
+    (110, Wind.updraft, Wind.headwind, "Fly tight for now, and wide when their wind changes."),
+    (100, Wind.still, Wind.headwind, "Fly wide and level, in mid-sky, to let them rest."),
+  )
+
+  expect advice_at(mile, 10, [now, next]) == text
+  expect "Kofi is nearly spent! {text}".size < 80
 }

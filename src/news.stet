@@ -30,22 +30,28 @@ const notice = 30
 fn advice(flier: Cap, journey: Journey) -> Text {
   place = journey.flock.place_of(flier.graduate) else panic("a cap is fading on its statue")
   wind = flier.wind(journey.route, journey.distance)
+  width = width_for(wind)
+
+  // The warning on the grass may be asking for the other width.
+  coming = coming_wind(journey)
+  is_brief = coming != :still and width_for(coming) != width
+  fly = if is_brief { "Fly {width} for now" } else { "Fly {width}" }
   if not journey.flock.is_at_back(place) {
     // In a wind, the back of a V of the wrong width may be no better than the middle.
-    press = if wind == :still { "Press" } else { "Fly {width_for(wind)}, and press" }
+    press = if wind == :still { "Press" } else { "{fly}, and press" }
     return "{press} {flier.graduate.initial} to call them back."
   }
 
   // To rest, a cap needs two rows ahead of it, and a wing that isn't flattened by the sky's edge.
   later = journey.route.wind_at(min(flier.column(journey.distance) + notice, route.length - 1))
+  posture = if is_brief { "{fly}, level in mid-sky" } else { "{fly} and level, in mid-sky" }
   match journey.flock.flying.size {
     1 => "And all alone."
     2 | 3 => "Too few are left to give them a rest."
-    _ if width_for(wind) != width_for(later) =>
-      "Fly {width_for(wind)} for now, and {width_for(later)} when their wind changes."
-    _ if can_rest_in(wind, place) and can_rest_in(later, place) =>
-      "Fly {width_for(wind)} and level, in mid-sky, to let them rest."
-    else => "Fly tight and level, in mid-sky, to spare them."
+    _ if width != width_for(later) =>
+      "Fly {width} for now, and {width_for(later)} when their wind changes."
+    _ if can_rest_in(wind, place) and can_rest_in(later, place) => "{posture}, to let them rest."
+    else => "{posture}, to spare them."
   }
 }
 
@@ -59,12 +65,17 @@ fn can_rest_in(wind: Wind, place: Size) -> Bool {
   row_of(place) > 2 or wind != (if is_upper { :downdraft } else { :updraft })
 }
 
+// The wind that there's a warning of, which is still if there's none.
+fn coming_wind(journey: Journey) -> Wind {
+  is_near = journey.distance % route.leg >= route.leg - notice
+  if not is_near or not journey.is_flying() { return :still }
+
+  journey.route.wind_at(journey.distance + notice)
+}
+
 // The warning for the next leg, for as long as that's within notice and has a wind.
 pub fn forecast(journey: Journey) -> Text? {
-  is_near = journey.distance % route.leg >= route.leg - notice
-  if not is_near or not journey.is_flying() { return none }
-
-  match journey.route.wind_at(journey.distance + notice) {
+  match coming_wind(journey) {
     :still => none
     :headwind => "Headwind ahead! Fly wide."
     :updraft => "Crosswind ahead, from below! Fly tight."

@@ -214,14 +214,17 @@ fn check_advice(text: Str, place: Size, journey: Journey) -> Text {
   flier = journey.flock.flying[place]
   mile = flier.column(journey.distance)
   (now, later) = (journey.route.wind_at(mile), journey.route.wind_at(min(mile + 30, 1439)))
-  words = text.words().list()
+  words = text.replace(",", "").words().list()
+  warned = forecast(journey) else ""
+  is_at_odds = words[0] == "Fly" and warned != "" and not warned.contains(words[1])
   expect "Cleo is nearly spent! {text}".size < 80
 
   if can_be_called_back(flier.graduate, journey) {
+    until = if is_at_odds { " for now" } else { "" }
     (press, spread) = match now {
       :still => ("Press", Spread.wide)
-      :headwind => ("Fly wide, and press", Spread.wide)
-      else => ("Fly tight, and press", Spread.tight)
+      :headwind => ("Fly wide{until}, and press", Spread.wide)
+      else => ("Fly tight{until}, and press", Spread.tight)
     }
 
     expect text == "{press} {flier.graduate.initial} to call them back."
@@ -239,7 +242,10 @@ fn check_advice(text: Str, place: Size, journey: Journey) -> Text {
     return text
   }
 
-  later_width = if text.contains("for now") { words[5] } else { words[1] }
+  names_both = text.contains("wide") and text.contains("tight")
+  expect text.starts_with("Fly {words[1]} for now") == (names_both or is_at_odds)
+
+  later_width = if names_both { words[5] } else { words[1] }
   expect is_best_width(words[1], now, place, journey)
   expect is_best_width(later_width, later, place, journey)
 
@@ -270,5 +276,5 @@ test "advice to a fading cap works in its own wind, and in the one that's coming
     }
   }
 
-  expect kinds.size == 10
+  expect kinds.size == 14
 }

@@ -493,6 +493,28 @@ test "each wind's warning is on the screen for its thirty miles, whatever else i
   expect rivals.has(:farewell) and rivals.has(:warning)
 }
 
+test "the grass and the line under it never just ask for opposite widths" {
+  var clashes = 0
+  for number in 1..=30 {
+    var game = Game.new(number, :doctor)
+    while game.app.journey.is_flying() {
+      game.app.tick()
+      if game.app.journey.distance % 120 is not 90 | 105 | 119 { continue }
+
+      game.press("")
+      (grass, line) = (game.screen.lines()[19], game.screen.lines()[20].trim())
+      for (asked, other) in [("wide", "tight"), ("tight", "wide")] {
+        if grass.contains("Fly {asked}") and line.contains("Fly {other}") {
+          expect line.contains("Fly {other} for now") and line.ends_with(".")
+          clashes += 1
+        }
+      }
+    }
+  }
+
+  expect clashes > 0
+}
+
 test "a warning stands out from the chatter" {
   var game = Game.new(1)
   expect not cells.of(game.frame)[20][1].style.bold
