@@ -9,7 +9,8 @@ const story = """
   eleven south to Cape Gown, past steeples and squalls. The leader breaks
   the wind and tires fast. The others ride their neighbors' wakes, and the
   back of a wide V can rest. Trading places stirs up rough air, so pick
-  your moment. A cap that wears out settles on a statue.
+  your moment. At Master's and Doctorate, red caps are spared rough air,
+  unless all that move are red. A cap that wears out settles on a statue.
   """
 
 const controls = [
@@ -18,8 +19,7 @@ const controls = [
   ("Space", "send the leader to the back"),
   ("Enter", "call the most tired cap to the back"),
   ("A to K", "call that cap to the back"),
-  ("P", "pause"),
-  ("Q", "quit"),
+  ("P, Q", "pause, quit"),
 ]
 
 fn entry(heading: Str, text: Str) {

@@ -665,6 +665,16 @@ test "1, 2 and 3 choose the degree, and the instructions show it and explain the
   expect game.app == Game.new(7, degree).app
 }
 
+test "the instructions say who's spared the rough air, and fit between the top line and the keys" {
+  lines = Game.before_toss(7, each(Degree.all)).screen.lines()
+  expect lines[1].contains("╭") and lines[22].contains("╰")
+  expect lines[6].contains("At Master's and Doctorate, red caps are spared rough air,")
+  expect lines[7].contains(
+    "unless all that move are red. A cap that wears out settles on a statue."
+  )
+  expect lines[14].contains("P, Q     pause, quit") and lines[21].contains("Press Space to toss")
+}
+
 test "the degree can't be changed after the toss, paused or not" {
   var game = Game.new(7, :master)
   game.wait(each(0, 5))
