@@ -152,13 +152,42 @@ spec fn is_rearranged(flying: [Cap], before: [Cap]) -> Bool {
   flying.size <= before.size and every cap in flying { before.has(cap) }
 }
 
+// Whether everyone has the same place as before, and at most their rough air has changed.
+pub spec fn is_same_but_for_air(flying: [Cap], before: [Cap]) -> Bool {
+  flying.size == before.size
+    and every place, cap in flying { cap == Cap { ..before[place], rough_ticks: cap.rough_ticks } }
+}
+
+spec fn has_no_twins(flying: [Cap]) -> Bool {
+  every one in 0..flying.size {
+    every other in 0..one { flying[one].graduate != flying[other].graduate }
+  }
+}
+
+proof fn nobody_flies_twice(flock: Flock) { claim has_no_twins(flock.flying) }
+
 // Ends a change of places, by starting rough air for the caps that it moved and that aren't spared.
 // Every change has to leave someone in rough air, so if that leaves nobody, the strongest takes it.
 fn Flock.stir_air(edit self, before: [Cap], degree: Degree) {
   require @flying.size <= before.size
+  proved require is_rearranged(@flying, before) and has_no_twins(before)
+  claim is_rough_where_changed(@flying, before, degree) and leaves_someone_rough(@flying, before)
+  claim is_same_but_for_air(@flying, old @flying) and @settled == old @settled
 
   var moved = List<Size>()
   for place in 0..@flying.size {
+    invariant is_same_but_for_air(@flying, old @flying)
+    invariant every at in moved { at < place and has_moved(at, old @flying, before) }
+    invariant every at in 0..place {
+      if has_moved(at, old @flying, before) { moved.has(at) }
+    }
+
+    invariant every at, cap in old @flying {
+      is_stirred =
+        at < place and has_moved(at, old @flying, before) and not is_due_mercy(cap, degree)
+      @flying[at].rough_ticks == if is_stirred { 16 } else { cap.rough_ticks }
+    }
+
     if @flying[place].graduate == before[place].graduate { continue }
 
     moved.push(place)
@@ -196,6 +225,7 @@ pub fn Flock.call_back(edit self, place: Size, degree: Degree = :bachelor) -> Si
   claim is_unmoved(@flying, old @flying)
   claim @settled == old @settled
 
+  proof nobody_flies_twice(self)
   before = @flying
   at = @drop_back(place)
   @stir_air(before, degree)
@@ -205,6 +235,12 @@ pub fn Flock.call_back(edit self, place: Size, degree: Degree = :bachelor) -> Si
 // Makes the moves for `call_back`, and leaves the air as it is.
 fn Flock.drop_back(edit self, place: Size) -> Size {
   require place < @flying.size
+  claim if place == 0 and @flying.size > 1 { is_rightful_leader(@flying[0], old @flying) }
+  claim result < @flying.size and @is_at_back(result) and @flying[result] == (old @flying)[place]
+  claim every ahead in 0..place { @flying[ahead] == (old @flying)[ahead] }
+  claim if not has_row_behind(place, old @flying) { self == old self }
+  claim @flying.size == (old @flying).size and is_rearranged(@flying, old @flying)
+  claim @settled == old @settled
 
   if @is_at_back(place) { return place }
 
@@ -215,8 +251,7 @@ fn Flock.drop_back(edit self, place: Size) -> Size {
   }
 
   while at + 2 < @flying.size {
-    invariant @flying[at].graduate == (old @flying)[place].graduate
-    invariant @flying[at].strength == (old @flying)[place].strength
+    invariant @flying[at] == (old @flying)[place]
 
     @flying.swap(at, at + 2)
     at += 2
@@ -386,6 +421,7 @@ pub fn Flock.settle_exhausted(edit self, distance: Size, degree: Degree = :bache
 
   if @flying.all(cap => cap.strength > 0) { return }
 
+  proof nobody_flies_twice(self)
   before = @flying
   if @flying[0].strength == 0 {
     @bring_up_heir()
@@ -394,6 +430,7 @@ pub fn Flock.settle_exhausted(edit self, distance: Size, degree: Degree = :bache
 
   while @flying.find_where(cap => cap.strength == 0) is some(place) {
     invariant is_rightly_led(@flying, old @flying)
+    invariant is_rearranged(@flying, old @flying) and @has_only_lost_exhausted(old self, distance)
 
     @settle(place, distance)
   }

@@ -116,6 +116,9 @@ pub fn Journey.tick(edit self) {
   claim @degree == old @degree
   claim @route == old @route and (not (old self).is_flying() or @distance == old @distance + 1)
 
+  // No cap comes back from its statue.
+  claim every cap in @flock.flying { (old @flock.flying).any(was => was.graduate == cap.graduate) }
+
   // A tick that panicked would be undone, and one that hung would freeze the screen.
   claim never panics
   claim terminates
