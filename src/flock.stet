@@ -201,6 +201,21 @@ fn Flock.stir_air(edit self, before: [Cap], degree: Degree) {
   @flying[strongest].rough_ticks = rough_spell
 }
 
+// These two are only for claims. They say who gets which place, and know nothing of the degree.
+fn dropped_back(take flock: Flock, place: Size) -> List<Cap> {
+  require place < flock.flying.size
+
+  _ = flock.drop_back(place)
+  flock.flying
+}
+
+fn survivors(take flock: Flock, distance: Size) -> List<Cap> {
+  require distance <= statue.last_column
+
+  flock.remove_exhausted(distance)
+  flock.flying
+}
+
 // Sends the cap in this place to the last row, and moves the rest of its wing up. A cap that's
 // there already stays put.
 pub fn Flock.call_back(edit self, place: Size, degree: Degree = :bachelor) -> Size {
@@ -220,6 +235,7 @@ pub fn Flock.call_back(edit self, place: Size, degree: Degree = :bachelor) -> Si
 
   claim @flying.size == (old @flying).size and is_rough_where_changed(@flying, old @flying, degree)
   claim leaves_someone_rough(@flying, old @flying)
+  claim is_same_but_for_air(@flying, dropped_back(old self, place))
 
   // Nobody jumps to their new place. They still have to fly there.
   claim is_unmoved(@flying, old @flying)
@@ -415,6 +431,7 @@ pub fn Flock.settle_exhausted(edit self, distance: Size, degree: Degree = :bache
   claim @has_only_lost_exhausted(old self, distance)
 
   claim is_rightly_led(@flying, old @flying)
+  claim is_same_but_for_air(@flying, survivors(old self, distance))
 
   // This runs in every tick, so if it disturbed anyone for no reason, rough air would never end.
   claim if (old @flying).all(cap => cap.strength > 0) { self == old self }
@@ -423,7 +440,19 @@ pub fn Flock.settle_exhausted(edit self, distance: Size, degree: Degree = :bache
 
   proof nobody_flies_twice(self)
   before = @flying
-  if @flying[0].strength == 0 {
+  @remove_exhausted(distance)
+  @stir_air(before, degree)
+}
+
+// Makes the moves for `settle_exhausted`, and leaves the air as it is.
+fn Flock.remove_exhausted(edit self, distance: Size) {
+  require distance <= statue.last_column
+  claim every cap in @flying { cap.strength > 0 }
+  claim is_rearranged(@flying, old @flying) and @has_only_lost_exhausted(old self, distance)
+  claim is_rightly_led(@flying, old @flying)
+  claim if (old @flying).all(cap => cap.strength > 0) { self == old self }
+
+  if @flying.size > 0 and @flying[0].strength == 0 {
     @bring_up_heir()
     @settle(0, distance)
   }
@@ -434,6 +463,4 @@ pub fn Flock.settle_exhausted(edit self, distance: Size, degree: Degree = :bache
 
     @settle(place, distance)
   }
-
-  @stir_air(before, degree)
 }

@@ -3,7 +3,7 @@ import random
 import ./cap { Strength, full_strength }
 import ./class { Graduate, class_size }
 import ./degree { Degree }
-import ./flock { Flock }
+import ./flock { Flock, is_same_but_for_air }
 import ./formation { Formation }
 import ./route { Route }
 import ./sky
@@ -91,6 +91,21 @@ fn flown(take flock: Flock, now: Journey) -> Flock {
   flock.fly(now.shape, now.route, now.distance)
   flock.settle_exhausted(now.distance, now.degree)
   flock
+}
+
+// Sparing a cap doesn't change who gets which place, whether a call or a settling made the change.
+pub proof fn only_rough_air_differs(now: Journey, place: Size, other: Degree) {
+  claim if place < now.flock.flying.size {
+    is_same_but_for_air(
+      called_back(now.flock, place, now.degree).flying,
+      called_back(now.flock, place, other).flying,
+    )
+  }
+
+  claim is_same_but_for_air(
+    flown(now.flock, now).flying,
+    flown(now.flock, Journey { ..now, degree: other }).flying,
+  )
 }
 
 pub fn Journey.call_back(edit self, place: Size) {
