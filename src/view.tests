@@ -445,6 +445,15 @@ test "the route, the degree and the mile are shown during the flight" {
   }
 }
 
+test "the mile goes by the point of the V while a new leader is still moving up" {
+  var game = Game.new(1)
+  game.wait(10)
+  game.press(" ")
+  game.wait(1)
+  expect game.app.journey.flock.flying[0].column(11) == 7
+  expect game.screen.lines()[19].trim().ends_with("mile 11")
+}
+
 table warning_of(wind: Wind) -> Str? {
   :still     => none
   :headwind  => "Headwind ahead! Fly wide."
