@@ -1,7 +1,7 @@
 # Notes
 
 ## Open questions
-- Who takes the rough air when every cap that changes places is red? The ticket spares them all, but SPEC.md and rule 4 say that every change leaves someone in rough air, and the ticket doesn't lift that. For now the rule wins, on just those changes: unless one of them is in rough air already, the strongest of them gets the usual 1.6 seconds, which can still finish it. The alternatives are to make such a change free, or to charge a classmate that didn't move.
+None.
 
 ## Rules that must always hold
 1. No two caps are ever assigned the same place in the formation.
@@ -21,21 +21,23 @@
 15. The mile on the screen and the winds' warnings go by the point of the V, so each warning comes once. The wind that's named on the top line is the one that the leading cap really feels.
 16. Sparing a cap doesn't change who gets which place in that change.
 17. A spared cap still pays in full for where it is, for the wind, and for squalls and steeples.
+18. When every cap that moves is red, and none is in rough air, the strongest takes it, even if that finishes it. Leaving a rescue so late has a price.
 
 ## Other rules
 - When a cap is called back, those behind it on its wing each move up a row. If the other wing is longer, it then trades with that wing's last cap.
 - Calling a cap that's in the last row already does nothing, and Enter passes over that row.
 - Everyone whose place changed, and who isn't spared, is in rough air for 1.6 seconds. Another change starts that time again.
 - At Master's and Doctorate, a cap that has a quarter of full strength or less at the moment of a change is spared, whether a key or a settling moved it. Rough air that it already had runs down as usual, even if it turned red in it.
-- If that would leave none of the caps that moved in rough air, the strongest of them isn't spared, and of equals it's the one whose new place comes first. Caps that settle in the same tick make one change, and only those that fly on count.
+- Of equally strong caps, rule 18 falls on the one whose new place comes first. Caps that settle in the same tick make one change, and only those that fly on count.
 - A steeple or a squall costs strength for as long as a cap's crown is in it, and a squall also blows the cap about. Neither stops the flock.
 - An exhausted cap takes the first statue that isn't behind it, and never rejoins. Several can share a statue. The last statue, the Registrar, doesn't count as reaching Cape Gown.
 - The route's number also decides how much strength each cap starts with, which is at least three quarters.
 - A wing flattens against the top or bottom of the sky, and the caps that it pushes out of line lose much of their shelter.
-- In a flock of three or fewer, nobody has enough shelter to rest.
+- In a flock of three or fewer, no place has enough shelter for a rest, though a cap in a flock of three may rest for a moment while the flock closes up.
 - The 1,440 miles make twelve legs of 120, and the air outside them is still. The route's number and the degree decide which legs are windy, and each crosswind's direction. A cap feels the wind at its own mile.
 - A headwind doubles a cap's effort after shelter, if that's above zero.
 - A crosswind from below bends the wakes that a cap rides upward, and one from above bends them downward, by three quarters of a level for each row behind the neighbor, and in proportion between rows.
+- P tosses the caps, as Space does.
 - The degree can only be changed before the toss. R and N keep it.
 - The sky's wind marks never hide a cap or a hazard, and everything about the winds reads without color.
 - Thirty miles before each windy leg, the commentary names the wind and the width that suits it: wide for a headwind, and tight for a crosswind.

@@ -330,6 +330,22 @@ test "a rescue that finishes a cap at Bachelor's saves it at Doctorate" {
   expect journey.place_of(:dev) == 9 and journey.cap_of(:dev).strength == 2695
 }
 
+test "a rescue that only moves red caps can finish the strongest of them" {
+  strengths: List<Strength> = [20_000, 20_000, 20_000, 300, 20_000, 299, 20_000, 299, 20_000, 299]
+  var journey = level_flight(:doctor, strengths)
+  journey.call_back(3)
+  expect journey.rough_air() == "D16"
+
+  journey.fly_for(6)
+  expect journey.flock.settled.map(each => each.cap.graduate) == [:dev]
+}
+
+test "a cap in a flock of three can rest for a moment, while the flock closes up" {
+  var journey = Journey.new(59, :master)
+  journey.fly_for(948)
+  expect journey.flock.flying.size == 3 and journey.cap_of(:hana).effort < 0
+}
+
 test "a red cap takes the lead without rough air" {
   var journey = level_flight(:master, [20_000, 7000, 6000])
   journey.call_back(0)

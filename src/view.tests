@@ -656,6 +656,12 @@ test "nothing moves until the toss, and the Space that starts it doesn't change 
   expect game.app.journey.distance == 5 and game.order() == "ABCDEFGHIJK"
 }
 
+test "P tosses the caps too" {
+  var game = Game.before_toss(1)
+  game.press("p")
+  expect game.app == Game.new(1).app
+}
+
 test "1, 2 and 3 choose the degree, and the instructions show it and explain the winds" {
   var game = Game.before_toss(7, each(Degree.all))
   (key, degree, choice, outlook) = each(
