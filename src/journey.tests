@@ -140,10 +140,10 @@ test "however it's played, the roll call has everyone, and no cap turned back fo
 }
 
 // Plays this route with moves that its number picks, and digests every cap in every tick, and the
-// landings. On even routes the pilot helps, so that some caps arrive.
-fn fingerprint(number: Int) -> u32 {
+// landings. The mark comes with that. On even routes the pilot helps, so that some caps arrive.
+fn fingerprint(number: Int, degree: Degree) -> (u32, Mark) {
   var keys = random.stream(number, 1), numbers = List<Int>()
-  journey = pilot.play(number, (edit flown) => {
+  journey = pilot.play(number, degree, (edit flown) => {
     if number % 2 == 0 { pilot.fly_well(edit flown) }
     match keys.below(80) {
       0 => flown.shape.climb()
@@ -165,7 +165,7 @@ fn fingerprint(number: Int) -> u32 {
 
   var digest: u32 = 0
   for next in numbers { digest = digest *% 31 +% u32.wrap(next) }
-  digest
+  (digest, journey.mark())
 }
 
 // These were recorded before there were degrees or winds, and must never change.
@@ -182,7 +182,22 @@ test "the same route and moves give the same flight and landings as they always 
     (-6, 1960251612),
   )
 
-  expect fingerprint(number) == recorded
+  expect fingerprint(number, :bachelor).0 == recorded
+}
+
+test "at every degree, the same route and moves give the recorded flight, landings and mark" {
+  (number, degree, recorded, mark) = each(
+    (2, Degree.bachelor, 3683976687, 76),
+    (7, Degree.master, 1397223332, 0),
+    (4078, Degree.master, 1683298734, 32),
+    (-6, Degree.master, 27448984, 58),
+    (7, Degree.doctor, 2942459498, 0),
+    (14, Degree.doctor, 1324232831, 5),
+    (38, Degree.doctor, 2482467037, 11),
+  )
+
+  flight = fingerprint(number, degree)
+  expect flight.0 == recorded and flight.1 == mark
 }
 
 test "only where a cap ends a tick can hurt it, so it can pass through the tip of a spire" {
