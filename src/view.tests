@@ -524,6 +524,71 @@ test "the grass and the line under it never just ask for opposite widths" {
   expect clashes > 0
 }
 
+// Flies on to this mile without touching a key.
+fn Game.drift_to(edit self, mile: Int) {
+  for _ in @app.journey.distance..mile { @app.tick() }
+  @press("")
+  expect @app.journey.distance == mile
+}
+
+fn Game.grass(self) -> Text { @screen.lines()[19].trim() }
+
+fn Game.line(self) -> Text { @screen.lines()[20].trim() }
+
+fn Game.expect_line(edit self, first_mile: Int, last_mile: Int, text: Str) {
+  for mile in first_mile..=last_mile {
+    @drift_to(mile)
+    expect "{mile}: {@line()}" == "{mile}: {text}"
+  }
+}
+
+// This doesn't look at the advice.
+fn Game.expect_warning(edit self, first_mile: Int, last_mile: Int, name: Str) {
+  for mile in first_mile..=last_mile {
+    @drift_to(mile)
+    expect "{mile}: {@line().cut('!').0}" == "{mile}: {name} is nearly spent"
+  }
+}
+
+test "a steeple can't take the line from a red cap's warning until that has had 15 ticks" {
+  var game = Game.new(7)
+  game.expect_line(584, 613, "Cleo is nearly spent! Press C to call them back.")
+  game.expect_warning(620, 634, "Dev")
+  game.expect_line(635, 635, "BONG! Ines has found a steeple.")
+  while game.app.journey.flock.place_of(:dev) is not none {
+    game.wait(1)
+    expect not game.line().starts_with("Dev is nearly spent")
+  }
+}
+
+test "warnings wait for a farewell, and then the weakest cap's goes first" {
+  var game = Game.new(59, :master)
+  game.expect_warning(649, 649, "Gus")
+  game.drift_to(650)
+  expect game.line().starts_with("Bo can go no farther")
+
+  game.expect_line(650, 679, game.line())
+  game.expect_warning(680, 685, "Gus")
+  game.drift_to(686)
+  expect game.line().starts_with("Gus can go no farther")
+
+  game.expect_line(686, 715, game.line())
+  game.expect_warning(716, 730, "Hana")
+  game.expect_warning(731, 745, "Dev")
+  game.expect_warning(746, 760, "Ines")
+  game.expect_warning(761, 790, "Finn")
+  game.expect_line(791, 791, "")
+}
+
+test "a wind's warning goes on the grass while a red cap's has the line" {
+  var game = Game.new(11, :master)
+  for mile in 209..=240 {
+    game.drift_to(mile)
+    expect (game.line() == "Ada is nearly spent! Press A to call them back.") == (mile <= 238)
+    expect game.grass().starts_with("Headwind ahead! Fly wide.") == (210 <= mile <= 239)
+  }
+}
+
 test "a warning stands out from the chatter" {
   var game = Game.new(1)
   expect not cells.of(game.frame)[20][1].style.bold
