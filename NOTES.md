@@ -22,6 +22,7 @@ None.
 16. Sparing a cap doesn't change who gets which place in that change.
 17. A spared cap still pays in full for where it is, for the wind, and for squalls and steeples.
 18. When every cap that moves is red, and none is in rough air, the strongest takes it, even if that finishes it. Leaving a rescue so late has a price.
+19. While any cap is owed its warning, the line shows an owed warning or a farewell.
 
 ## Other rules
 - When a cap is called back, those behind it on its wing each move up a row. If the other wing is longer, it then trades with that wing's last cap.
@@ -43,7 +44,10 @@ None.
 - Thirty miles before each windy leg, the commentary names the wind and the width that suits it: wide for a headwind, and tight for a crosswind.
 - Advice to a fading cap is for the wind at that cap's own mile, and only promises a rest that the cap would get. If the width that suits it changes in the next thirty miles, a cap at the back is told both.
 - Advice that's given during a wind's warning, and names only the other width, says "for now" after that width. For a cap at the back it's a little shorter, to fit the line: "Fly tight for now, level in mid-sky, to let them rest."
-- The commentary tells one story at a time, for up to three seconds: a cap settling comes before a warning, and a warning before chatter. A story that's at least as pressing replaces it at once. What loses out isn't told later.
+- The commentary tells one story at a time, for up to three seconds: a cap settling comes before a warning, and a warning before chatter. Owed warnings aside, a story that's at least as pressing replaces it at once, and what loses out isn't told later.
+- A cap that turns red is owed its "nearly spent" until that has had the line for 15 ticks in a row. It's owed nothing once it's no longer red, has settled or has reached Cape Gown. If it turns red again, it's owed a new warning, whose time starts afresh.
+- An owed warning takes the line at once from anything but a farewell or another owed warning. Only a farewell cuts it short, and then it's still owed its whole 15 ticks. Once it's no longer owed, it stays like any other warning, for up to three seconds in all.
+- Of several warnings that are waiting, the weakest cap's goes next, and of equals, the one whose place comes first.
 - The mark is five for each cap at Cape Gown, plus 45 times their total strength divided by that of eleven caps at full strength, rounded down. It counts toward the best for its route and degree as soon as the roll call opens.
 - Pausing leaves the picture, the commentary and the roster in view.
 - The game waits while the window is too small. Quitting in flight skips the roll call, and nothing is saved.

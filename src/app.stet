@@ -79,7 +79,7 @@ pub fn App.obey(edit self, command: Command) {
     }
   }
 
-  @report_since(before)
+  if news.between(before, @journey) is some(story) { @ticker.offer(story) }
 }
 
 pub fn App.names_read(self) -> Size { @roll_call_ticks / ticks_per_name }
@@ -118,13 +118,8 @@ pub fn App.tick(edit self) {
 
   before = @journey
   @journey.tick()
-  @ticker.tick()
-  @report_since(before)
+  @ticker.tick(before, @journey)
   if @journey.is_over() {
     @best_marks[(@route_number, @journey.degree)] = max(@best_mark(), @journey.mark())
   }
-}
-
-fn App.report_since(edit self, before: Journey) {
-  if news.between(before, @journey) is some(story) { @ticker.offer(story) }
 }

@@ -382,6 +382,13 @@ test "when a classmate settles, it's a cap's strength after that tick that decid
   expect journey.place_of(:bo) == 0 and journey.cap_of(:bo).rough_ticks == rough_ticks
 }
 
+// What the line says after this tick, if it only had chatter.
+fn told(before: Journey, after: Journey) -> Text {
+  var ticker = news.Ticker.new("Hello")
+  ticker.tick(before, after)
+  ticker.story?.text else ""
+}
+
 // These tests of the commentary are here because only this file can put a journey at any mile.
 test "Kofi fades in a headwind, twenty miles before the point of the V leaves it" {
   (next, advice) = each(
@@ -400,7 +407,7 @@ test "Kofi fades in a headwind, twenty miles before the point of the V leaves it
     journey.tick()
   }
 
-  expect news.between(before, journey)?.text == "Kofi is nearly spent! {advice}"
+  expect told(before, journey) == "Kofi is nearly spent! {advice}"
 }
 
 fn level_flight_with(place: Size, strength: Strength) -> Journey {
@@ -416,8 +423,8 @@ fn advice_at(mile: Distance, place: Size, winds: [Wind]) -> Text {
   route = Route { passages: [], winds }
   before = Journey { ..level_flight_with(place, 7501), route, distance: mile - 1 }
   after = Journey { ..level_flight_with(place, 7500), route, distance: mile }
-  story = news.between(before, after) else panic("nothing was said")
-  story.text.cut_text(" is nearly spent! ").1 else panic("{story.text} isn't advice")
+  line = told(before, after)
+  line.cut_text(" is nearly spent! ").1 else panic("{line} isn't advice")
 }
 
 test "advice that names only the other width says it's for now, during a warning and only then" {
@@ -447,4 +454,39 @@ test "a cap at the back is told that the other width is for now, and it still fi
 
   expect advice_at(mile, 10, [now, next]) == text
   expect "Kofi is nearly spent! {text}".size < 80
+}
+
+// The line after each tick, if the front caps have these strengths for these numbers of ticks.
+fn lines_while(spells: [(Int, List<Strength>)]) -> List<Text> {
+  var ticker = news.Ticker.new(""), before = level_flight(:bachelor, []), lines = List<Text>()
+  for (ticks, strengths) in spells {
+    after = level_flight(:bachelor, strengths)
+    for _ in 0..ticks {
+      ticker.tick(before, after)
+      lines.push(ticker.story?.text else "")
+      before = after
+    }
+  }
+
+  lines
+}
+
+// The name that each story starts with, and how many ticks it has the line for.
+fn turns(lines: [Text]) -> Text {
+  names = lines.filter(line => line != "").map(line => "{line.cut(' ').0}")
+  names.chunks_by(name => name).map(run => "{run[0]} {run.size}").join(", ")
+}
+
+test "of equally weak caps, the one whose place comes first is warned of first" {
+  expect turns(lines_while([(70, [7000, 7000, 6999])])) == "Cleo 15, Ada 15, Bo 30"
+}
+
+test "a cap that recovers is owed nothing, and its warning stays like any other" {
+  expect turns(lines_while([(5, [7000, 7500]), (40, [7000, 7501])])) == "Ada 30"
+  expect turns(lines_while([(5, [7000, 7500]), (40, [7501, 7500])])) == "Ada 5, Bo 30"
+  expect turns(lines_while([(5, [7500]), (40, [7501])])) == "Ada 30"
+}
+
+test "a cap that turns red again is owed a new warning, even if its last is still on the line" {
+  expect turns(lines_while([(20, [7500]), (2, [7501]), (50, [7499, 7500])])) == "Ada 37, Bo 30"
 }

@@ -1,5 +1,7 @@
-// The line of commentary under the picture. It's worked out from what has just changed.
+// The line of commentary under the picture. It's worked out from what has just changed, and from
+// the warnings that red caps are still owed.
 import ./cap { Cap }
+import ./class { Graduate }
 import ./formation { Spread, row_of }
 import ./journey { Journey }
 import ./route { Air }
@@ -8,20 +10,18 @@ import ./wind { Wind }
 // The least pressing comes first.
 pub type Urgency = chatter | warning | farewell
 
-pub data Story { text: Text, urgency: Urgency }
+// `fading` is the cap that the story says is nearly spent.
+pub data Story { text: Text, urgency: Urgency, fading: Graduate? = none }
 
-// The first cap that passes this test now, and didn't before.
-fn newly(before: Journey, after: Journey, is_so: fn(Cap, Journey) -> Bool) -> Cap? {
+// The first cap that's in this air now, and wasn't before.
+fn newly_in(air: Air, before: Journey, after: Journey) -> Cap? {
   for flier in after.flock.flying {
     place = before.flock.place_of(flier.graduate) else panic("a cap came back from its statue")
-    if is_so(flier, after) and not is_so(before.flock.flying[place], before) { return flier }
+    was_in = before.flock.flying[place].air(before.route, before.distance) == air
+    if flier.air(after.route, after.distance) == air and not was_in { return flier }
   }
 
   none
-}
-
-fn newly_in(air: Air, before: Journey, after: Journey) -> Cap? {
-  newly(before, after, (flier, journey) => flier.air(journey.route, journey.distance) == air)
 }
 
 // How many miles ahead the commentary looks for a change in the wind.
@@ -88,11 +88,6 @@ fn warning(before: Journey, after: Journey) -> Text? {
     return "BONG! {flier.graduate.first_name} has found a steeple."
   }
 
-  fading = newly(before, after, (flier, _) => flier.condition() == :fading)
-  if after.is_flying() and fading is some(flier) {
-    return "{flier.graduate.first_name} is nearly spent! {advice(flier, after)}"
-  }
-
   if newly_in(:squall, before, after) is some(flier) {
     return "{flier.graduate.first_name} is getting soaked."
   }
@@ -116,7 +111,8 @@ fn chatter(before: Journey, after: Journey) -> Text? {
   none
 }
 
-// The most pressing thing that happened between these two moments of one journey.
+// The most pressing thing that happened between these two moments of one journey, other than a cap
+// turning red, which the Ticker keeps track of.
 pub fn between(before: Journey, after: Journey) -> Story? {
   if after.flock.settled.get(before.flock.settled.size) is some(settled) {
     text =
@@ -128,23 +124,62 @@ pub fn between(before: Journey, after: Journey) -> Story? {
   Story { text: try chatter(before, after), urgency: :chatter }
 }
 
+// Whether this cap is red, and still on its way.
+fn is_fading(graduate: Graduate, journey: Journey) -> Bool {
+  journey.is_flying()
+    and journey.flock.flying.any(
+      flier => flier.graduate == graduate and flier.condition() == :fading
+    )
+}
+
 const reading_ticks = 30
 
+// A cap that turns red is owed its warning until that has had the line for this many ticks in a
+// row.
+const owed_ticks = 15
+
 // Shows one story at a time, until it's been read or is replaced.
-pub type Ticker { pub readonly story: Story? = none, age: Size = 0 }
+pub type Ticker {
+  pub readonly story: Story? = none,
+  age: Size = 0,
+  // The caps that are owed a warning, including one whose warning is on the line.
+  owed: List<Graduate> = [],
+}
 
 pub fn Ticker.new(opening: Str) -> Ticker {
   Ticker { story: Story { text: opening, urgency: :chatter } }
 }
 
+// Whether the line has a farewell or an owed warning, which only a farewell can cut short.
+fn Ticker.is_held(self) -> Bool {
+  shown = @story else return false
+  shown.urgency == :farewell or shown.fading is some(graduate) and @owed.has(graduate)
+}
+
 // A story doesn't interrupt a more pressing one.
 pub fn Ticker.offer(edit self, take story: Story) {
+  if @is_held() and story.urgency != :farewell { return }
   if @story is some(shown) and Int(shown.urgency) > Int(story.urgency) { return }
   @story = story
   @age = 0
 }
 
-pub fn Ticker.tick(edit self) {
+// Follows a journey through one tick.
+pub fn Ticker.tick(edit self, before: Journey, after: Journey) {
   if @age < reading_ticks { @age += 1 }
+  told = if @age >= owed_ticks { @story?.fading } else { none }
+  @owed.retain(graduate => graduate != told and is_fading(graduate, after))
   if @age >= reading_ticks { @story = none }
+  if between(before, after) is some(story) { @offer(story) }
+
+  // This is asked first, so that a cap that turns red again can't count its last warning's time.
+  is_held = @is_held()
+  @owed += Graduate.all.filter(each => is_fading(each, after) and not is_fading(each, before))
+  if is_held { return }
+
+  waiting = after.flock.flying.filter(flier => @owed.has(flier.graduate))
+  weakest = waiting.min_by(flier => flier.strength) else return
+  text = "{weakest.graduate.first_name} is nearly spent! {advice(weakest, after)}"
+  @story = Story { text, urgency: :warning, fading: weakest.graduate }
+  @age = 0
 }

@@ -1,17 +1,28 @@
-import ./class { Graduate }
 import ./formation { Formation }
 import ./pilot
 import ./route { Route }
 
+// What an empty line would say after this tick.
+fn told(before: Journey, after: Journey) -> Story? {
+  var ticker = Ticker {}
+  ticker.tick(before, after)
+  ticker.story
+}
+
+fn Ticker.tick_quietly(edit self) {
+  journey = Journey.new(1)
+  @tick(journey, journey)
+}
+
 fn stories(each_tick: fn(edit Journey)) -> List<Text> {
-  var told = List<Text>(), before = Journey.new(1)
+  var texts = List<Text>(), before = Journey.new(1)
   _ = pilot.play(1, (edit journey) => {
     each_tick(edit journey)
-    if between(before, journey) is some(story) { told.push(story.text) }
+    if told(before, journey) is some(story) { texts.push(story.text) }
     before = journey
   })
 
-  told
+  texts
 }
 
 test "a leader who's left at the front gets two warnings before they settle" {
@@ -51,7 +62,7 @@ fn due(before: Journey, after: Journey) -> List<Text> {
     if is_new_air and air == :squall { soaked.push("{name} is getting soaked.") }
   }
 
-  [farewells, struck, spent, soaked].first_where(openings => not openings.is_empty()) else []
+  [farewells, spent, struck, soaked].first_where(openings => not openings.is_empty()) else []
 }
 
 test "every tick in which any cap gets into trouble is reported, and no other is" {
@@ -60,7 +71,7 @@ test "every tick in which any cap gets into trouble is reported, and no other is
     before = journey
     journey.tick()
     openings = due(before, journey)
-    if between(before, journey) is some(story) and story.urgency != :chatter {
+    if told(before, journey) is some(story) and story.urgency != :chatter {
       expect openings.any(opening => story.text.starts_with(opening))
     } else {
       expect openings.is_empty()
@@ -79,10 +90,10 @@ test "a farewell isn't interrupted by chatter, and goes when it's been read" {
   var ticker = Ticker.new("Hello")
   ticker.offer(Story { text: "Goodbye", urgency: :farewell })
   ticker.offer(Story { text: "Anyway", urgency: :chatter })
-  for _ in 1..reading_ticks { ticker.tick() }
+  for _ in 1..reading_ticks { ticker.tick_quietly() }
   expect ticker.story?.text == "Goodbye"
 
-  ticker.tick()
+  ticker.tick_quietly()
   expect ticker.story is none
 }
 
@@ -102,7 +113,7 @@ test "a cap with only one other left isn't promised a rest" {
   }
 
   expect journey.flock.flying.size == 2
-  expect between(before, journey)?.text
+  expect told(before, journey)?.text
     == "Kofi is nearly spent! Too few are left to give them a rest."
 }
 
@@ -114,8 +125,9 @@ test "a cap that fades as it arrives isn't to be called back, and the arrival is
     journey.tick()
   }
 
-  expect newly(before, journey, (flier, _) => flier.condition() == :fading)?.graduate == :ines
-  expect between(before, journey)?.text == "Cape Gown! Tassels to the left, everyone."
+  expect not is_fading(:ines, before)
+  expect journey.flock.flying.any(flier => flier.graduate == :ines and flier.condition() == :fading)
+  expect told(before, journey)?.text == "Cape Gown! Tassels to the left, everyone."
 }
 
 fn can_be_called_back(graduate: Graduate, journey: Journey) -> Bool {
@@ -148,7 +160,7 @@ test "advice works if it's followed, and a fading cap gets some whenever any wou
 
       before = copy journey
       journey.tick()
-      story = between(before, journey) else continue
+      story = told(before, journey) else continue
       about = Graduate.all.first_where(each => story.text.starts_with("{each.first_name} is "))
         else continue
 
@@ -169,7 +181,7 @@ test "farewells don't queue" {
   ticker.offer(Story { text: "So long", urgency: :farewell })
   expect ticker.story?.text == "So long"
 
-  for _ in 0..reading_ticks { ticker.tick() }
+  for _ in 0..reading_ticks { ticker.tick_quietly() }
   expect ticker.story is none
 }
 
@@ -180,7 +192,7 @@ test "each windy leg is announced once, thirty miles ahead, even as the lead cha
     pilot.read_winds(edit journey)
     if journey.distance % 120 == 91 { journey.call_back(0) }
     journey.tick()
-    if between(before, journey) is some(story) and story.text.contains("wind ahead") {
+    if told(before, journey) is some(story) and story.text.contains("wind ahead") {
       expect story.urgency == :warning
       miles.push(journey.distance)
     }
@@ -268,7 +280,7 @@ test "advice to a fading cap works in its own wind, and in the one that's coming
 
       before = copy journey
       journey.tick()
-      story = between(before, journey) else continue
+      story = told(before, journey) else continue
       (name, some(text)) = story.text.cut_text(" is nearly spent! ") else continue
       place = journey.flock.flying.find_where(flier => flier.graduate.first_name == name)
         else panic("{name} isn't flying")
