@@ -589,6 +589,37 @@ test "a wind's warning goes on the grass while a red cap's has the line" {
   }
 }
 
+test "advice changes when its cap enters a wind, and that doesn't restart its time" {
+  var game = Game.new(11, :master)
+  game.expect_line(
+    583,
+    599,
+    "Finn is nearly spent! Fly wide for now, and press F to call them back.",
+  )
+  game.expect_line(600, 612, "Finn is nearly spent! Fly tight, and press F to call them back.")
+  game.expect_line(613, 613, "")
+}
+
+test "advice is for now until its cap has followed the point of the V into the next wind" {
+  var game = Game.new(8, :doctor)
+  game.drift_to(352)
+  expect game.line().starts_with("Cleo can go no farther")
+
+  game.expect_line(
+    353,
+    363,
+    "Bo is nearly spent! Fly tight for now, and press B to call them back.",
+  )
+  game.expect_line(364, 382, "Bo is nearly spent! Fly wide, and press B to call them back.")
+}
+
+test "advice changes as soon as its cap is called back" {
+  var game = Game.new(7)
+  game.expect_line(175, 175, "Ada is nearly spent! Press A to call them back.")
+  game.press("a")
+  expect game.line() == "Ada is nearly spent! Fly wide and level, in mid-sky, to let them rest."
+}
+
 test "a warning stands out from the chatter" {
   var game = Game.new(1)
   expect not cells.of(game.frame)[20][1].style.bold
