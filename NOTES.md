@@ -1,7 +1,8 @@
 # Notes
 
 ## Open questions
-None.
+- What should a "nearly spent" say if it's still on the line when its cap reaches Cape Gown? It's to stay like any other warning, and its advice is to fit, but the keys do nothing there. For now it stays without advice: "Cleo is nearly spent!" The alternative is to let "Cape Gown!" replace it.
+- Is still air "a wind that wants the other width", when the point of the V has left a crosswind that a cap is still in? For now it isn't, as it gets no warning either, so that cap is told "Fly tight, and press…" with no "for now".
 
 ## Rules that must always hold
 1. No two caps are ever assigned the same place in the formation.
@@ -23,6 +24,8 @@ None.
 17. A spared cap still pays in full for where it is, for the wind, and for squalls and steeples.
 18. When every cap that moves is red, and none is in rough air, the strongest takes it, even if that finishes it. Leaving a rescue so late has a price.
 19. While any cap is owed its warning, the line shows an owed warning or a farewell.
+20. The advice on the line always fits where its cap is now.
+21. The commentary and the picture never change the flight, the landings or the mark that a route, a degree and some keys give.
 
 ## Other rules
 - When a cap is called back, those behind it on its wing each move up a row. If the other wing is longer, it then trades with that wing's last cap.
@@ -43,7 +46,8 @@ None.
 - The sky's wind marks never hide a cap or a hazard, and everything about the winds reads without color.
 - Thirty miles before each windy leg, the commentary names the wind and the width that suits it: wide for a headwind, and tight for a crosswind.
 - Advice to a fading cap is for the wind at that cap's own mile, and only promises a rest that the cap would get. If the width that suits it changes in the next thirty miles, a cap at the back is told both.
-- Advice that's given during a wind's warning, and names only the other width, says "for now" after that width. For a cap at the back it's a little shorter, to fit the line: "Fly tight for now, level in mid-sky, to let them rest."
+- While "nearly spent" is on the line, its advice is what that cap would be given at that moment, in its present place and wind. A change of words doesn't restart its time.
+- From a wind's warning until the cap itself has entered that wind, advice that names only the other width says "for now" after that width. For a cap at the back it's a little shorter, to fit the line: "Fly tight for now, level in mid-sky, to let them rest."
 - The commentary tells one story at a time, for up to three seconds: a cap settling comes before a warning, and a warning before chatter. Owed warnings aside, a story that's at least as pressing replaces it at once, and what loses out isn't told later.
 - A cap that turns red is owed its "nearly spent" until that has had the line for 15 ticks in a row. It's owed nothing once it's no longer red, has settled or has reached Cape Gown. If it turns red again, it's owed a new warning, whose time starts afresh.
 - An owed warning takes the line at once from anything but a farewell or another owed warning. Only a farewell cuts it short, and then it's still owed its whole 15 ticks. Once it's no longer owed, it stays like any other warning, for up to three seconds in all.

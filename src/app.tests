@@ -4,7 +4,7 @@ import ./cap { Cap }
 import ./pilot
 import ./wind { Wind }
 
-fn App.line(self) -> Text { @ticker.story?.text else "" }
+fn App.line(self) -> Text { @ticker.line(@journey) }
 
 // The cap that the line says is nearly spent.
 fn App.warned_of(self) -> Graduate? {
@@ -148,4 +148,13 @@ test "however it's flown, the advice on the line fits where its cap is now" (
       expect app.journey.is_flying() and flying.size > 1 and flying[0].graduate.first_name == name
     }
   })
+}
+
+test "at Cape Gown, a warning stays out its time without advice" {
+  var lines = List<Text>()
+  Player { steers: true, patience: 255, seed: 1 }.fly(1, :bachelor, (app, _) => {
+    if app.journey.distance == 1440 { lines.push_unique(app.line()) }
+  })
+
+  expect lines == ["Kofi is nearly spent!", ""]
 }

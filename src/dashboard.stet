@@ -70,9 +70,11 @@ table story_style(urgency: Urgency) -> Style {
   :farewell => Style { color: :cyan, bold: true }
 }
 
-pub fn commentary(ticker: Ticker) {
+pub fn commentary(ticker: Ticker, journey: Journey) {
   ui.canvas(height: :fixed(1), (edit frame) => {
-    if ticker.story is some(story) { frame.put(1, 0, story.text, story_style(story.urgency)) }
+    if ticker.story is some(story) {
+      frame.put(1, 0, ticker.line(journey), story_style(story.urgency))
+    }
   })
 }
 

@@ -386,7 +386,7 @@ test "when a classmate settles, it's a cap's strength after that tick that decid
 fn told(before: Journey, after: Journey) -> Text {
   var ticker = news.Ticker.new("Hello")
   ticker.tick(before, after)
-  ticker.story?.text else ""
+  ticker.line(after)
 }
 
 // These tests of the commentary are here because only this file can put a journey at any mile.
@@ -427,12 +427,16 @@ fn advice_at(mile: Distance, place: Size, winds: [Wind]) -> Text {
   line.cut_text(" is nearly spent! ").1 else panic("{line} isn't advice")
 }
 
-test "advice that names only the other width says it's for now, during a warning and only then" {
+test "advice that names only the other width is for now, from a wind's warning until it's met" {
   (mile, now, next, opening) = each(
     (89, Wind.headwind, Wind.updraft, "Fly wide, and press"),
     (90, Wind.headwind, Wind.updraft, "Fly wide for now, and press"),
     (119, Wind.headwind, Wind.downdraft, "Fly wide for now, and press"),
-    (120, Wind.headwind, Wind.downdraft, "Fly wide, and press"),
+    (120, Wind.headwind, Wind.downdraft, "Fly wide for now, and press"),
+    (135, Wind.headwind, Wind.downdraft, "Fly wide for now, and press"),
+    (136, Wind.headwind, Wind.downdraft, "Fly tight, and press"),
+    (120, Wind.updraft, Wind.downdraft, "Fly tight, and press"),
+    (120, Wind.updraft, Wind.still, "Fly tight, and press"),
     (100, Wind.updraft, Wind.headwind, "Fly tight for now, and press"),
     (100, Wind.updraft, Wind.downdraft, "Fly tight, and press"),
     (100, Wind.updraft, Wind.still, "Fly tight, and press"),
@@ -463,7 +467,7 @@ fn lines_while(spells: [(Int, List<Strength>)]) -> List<Text> {
     after = level_flight(:bachelor, strengths)
     for _ in 0..ticks {
       ticker.tick(before, after)
-      lines.push(ticker.story?.text else "")
+      lines.push(ticker.line(after))
       before = after
     }
   }

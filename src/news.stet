@@ -10,7 +10,8 @@ import ./wind { Wind }
 // The least pressing comes first.
 pub type Urgency = chatter | warning | farewell
 
-// `fading` is the cap that the story says is nearly spent.
+// `fading` is the cap that the story says is nearly spent. Its advice would go stale in `text`, so
+// `Ticker.line` adds that.
 pub data Story { text: Text, urgency: Urgency, fading: Graduate? = none }
 
 // The first cap that's in this air now, and wasn't before.
@@ -27,14 +28,19 @@ fn newly_in(air: Air, before: Journey, after: Journey) -> Cap? {
 // How many miles ahead the commentary looks for a change in the wind.
 const notice = 30
 
-fn advice(flier: Cap, journey: Journey) -> Text {
-  place = journey.flock.place_of(flier.graduate) else panic("a cap is fading on its statue")
+fn advice(place: Size, journey: Journey) -> Text {
+  require place < journey.flock.flying.size
+  claim never panics
+  claim terminates
+
+  flier = journey.flock.flying[place]
   wind = flier.wind(journey.route, journey.distance)
   width = width_for(wind)
 
-  // The warning on the grass may be asking for the other width.
-  coming = coming_wind(journey)
-  is_brief = coming != :still and width_for(coming) != width
+  // The warning on the grass may be asking for the other width, or the point of the V may be in
+  // that wind already.
+  ahead = [coming_wind(journey), journey.route.wind_at(journey.distance)]
+  is_brief = ahead.any(next => next != :still and width_for(next) != width)
   fly = if is_brief { "Fly {width} for now" } else { "Fly {width}" }
   if not journey.flock.is_at_back(place) {
     // In a wind, the back of a V of the wrong width may be no better than the middle.
@@ -150,6 +156,18 @@ pub fn Ticker.new(opening: Str) -> Ticker {
   Ticker { story: Story { text: opening, urgency: :chatter } }
 }
 
+// What the line says at this moment of the journey that it's following.
+pub fn Ticker.line(self, journey: Journey) -> Text {
+  shown = @story else return ""
+  graduate = shown.fading else return shown.text
+
+  // The keys do nothing once the flock has arrived, so there's no advice to give.
+  if not journey.is_flying() { return shown.text }
+
+  place = journey.flock.place_of(graduate) else panic("a cap is fading on its statue")
+  "{shown.text} {advice(place, journey)}"
+}
+
 // Whether the line has a farewell or an owed warning, which only a farewell can cut short.
 fn Ticker.is_held(self) -> Bool {
   shown = @story else return false
@@ -179,7 +197,7 @@ pub fn Ticker.tick(edit self, before: Journey, after: Journey) {
 
   waiting = after.flock.flying.filter(flier => @owed.has(flier.graduate))
   weakest = waiting.min_by(flier => flier.strength) else return
-  text = "{weakest.graduate.first_name} is nearly spent! {advice(weakest, after)}"
+  text = "{weakest.graduate.first_name} is nearly spent!"
   @story = Story { text, urgency: :warning, fading: weakest.graduate }
   @age = 0
 }

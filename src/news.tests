@@ -6,7 +6,7 @@ import ./route { Route }
 fn told(before: Journey, after: Journey) -> Story? {
   var ticker = Ticker {}
   ticker.tick(before, after)
-  ticker.story
+  Story { ..try ticker.story, text: ticker.line(after) }
 }
 
 fn Ticker.tick_quietly(edit self) {
@@ -99,9 +99,8 @@ test "a farewell isn't interrupted by chatter, and goes when it's been read" {
 
 test "the player isn't told to call back a cap that's at the back already" {
   journey = Journey.new(1)
-  expect advice(journey.flock.flying[8], journey) == "Press I to call them back."
-  expect advice(journey.flock.flying[9], journey)
-    == "Fly wide and level, in mid-sky, to let them rest."
+  expect advice(8, journey) == "Press I to call them back."
+  expect advice(9, journey) == "Fly wide and level, in mid-sky, to let them rest."
 }
 
 test "a cap with only one other left isn't promised a rest" {
@@ -228,7 +227,10 @@ fn check_advice(text: Str, place: Size, journey: Journey) -> Text {
   (now, later) = (journey.route.wind_at(mile), journey.route.wind_at(min(mile + 30, 1439)))
   words = text.replace(",", "").words().list()
   warned = forecast(journey) else ""
-  is_at_odds = words[0] == "Fly" and warned != "" and not warned.contains(words[1])
+  at_point = journey.route.wind_at(journey.distance)
+  is_point_at_odds = at_point != :still and at_point.is_crosswind() != now.is_crosswind()
+  is_at_odds =
+    is_point_at_odds or words[0] == "Fly" and warned != "" and not warned.contains(words[1])
   expect "Cleo is nearly spent! {text}".size < 80
 
   if can_be_called_back(flier.graduate, journey) {
@@ -273,15 +275,18 @@ test "advice to a fading cap works in its own wind, and in the one that's coming
 
   // Route 493 is the first on which the best that can be done for a cap is to spare it.
   for number in List.filled_by(150, index => index + 1) + [493] {
-    var journey = Journey.new(number, :doctor)
+    var journey = Journey.new(number, :doctor), ticker = Ticker {}, line = ""
     while journey.is_flying() {
       pilot.steer(edit journey, Spread.all[number % 4])
       if number % 3 > 0 { pilot.rotate(edit journey, 10 * (number % 3)) }
 
       before = copy journey
       journey.tick()
-      story = told(before, journey) else continue
-      (name, some(text)) = story.text.cut_text(" is nearly spent! ") else continue
+      ticker.tick(before, journey)
+      if ticker.line(journey) == line { continue }
+
+      line = ticker.line(journey)
+      (name, some(text)) = line.cut_text(" is nearly spent! ") else continue
       place = journey.flock.flying.find_where(flier => flier.graduate.first_name == name)
         else panic("{name} isn't flying")
       kinds.add(check_advice(text, place, journey))

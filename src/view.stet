@@ -69,7 +69,7 @@ fn briefing_dialog(edit app: App) {
 fn flight(edit app: App) {
   dashboard.progress(app.journey)
   picture(app)
-  dashboard.commentary(app.ticker)
+  dashboard.commentary(app.ticker, app.journey)
   dashboard.roster(app.journey)
   if app.phase == :paused { return dashboard.pause_notice() }
 
