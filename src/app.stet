@@ -20,6 +20,10 @@ pub type App {
   // The best mark for each route's number and degree, since the program started.
   best_marks: Map<(Int, Degree), Mark> = Map(),
 }
+  // While any cap is owed its warning, the line shows an owed warning or a farewell.
+  claim @ticker.puts_owed_first()
+  // The line never warns of a cap that has settled.
+  claim every each in @journey.flock.settled { @ticker.story?.fading != each.cap.graduate }
 
 pub type Command = climb | dive | widen | narrow | relieve_leader | call_most_tired | call(Graduate)
 
@@ -61,6 +65,9 @@ pub fn App.obey(edit self, command: Command) {
     is_rightful_leader(@journey.flock.flying[0], old @journey.flock.flying)
   }
 
+  // No command disturbs a warning that's owed.
+  claim if not (old @ticker).owed.is_empty() { @ticker == old @ticker }
+
   claim never panics
   claim terminates
 
@@ -87,14 +94,20 @@ pub fn App.names_read(self) -> Size { @roll_call_ticks / ticks_per_name }
 // This is 0 until a flight of this route and degree has ended.
 pub fn App.best_mark(self) -> Mark { @best_marks.get((@route_number, @journey.degree)) else 0 }
 
-// This is only for the claim below.
+// These two are only for the claims below.
 fn ticked(take journey: Journey) -> Journey {
   if not journey.is_over() { journey.tick() }
   journey
 }
 
+fn followed(take ticker: Ticker, before: Journey, after: Journey) -> Ticker {
+  if not before.is_over() { ticker.tick(before, after) }
+  ticker
+}
+
 pub fn App.tick(edit self) {
   claim @journey == ticked(old @journey)
+  claim @ticker == followed(old @ticker, old @journey, @journey)
 
   // A flight's mark counts as soon as it ends, and only for its own route and degree.
   claim if @journey.is_over() and not (old @journey).is_over() {

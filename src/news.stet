@@ -132,16 +132,35 @@ pub fn between(before: Journey, after: Journey) -> Story? {
 
 // Whether this cap is red, and still on its way.
 fn is_fading(graduate: Graduate, journey: Journey) -> Bool {
-  journey.is_flying()
-    and journey.flock.flying.any(
-      flier => flier.graduate == graduate and flier.condition() == :fading
-    )
+  // The numbers here and below are the rule's, so that a change to the code's can't change both.
+  claim result
+    == (journey.distance < 1440 and any flier in journey.flock.flying {
+      flier.graduate == graduate and flier.strength <= 7500
+    })
+
+  if not journey.is_flying() { return false }
+  journey.flock.flying.any(flier => flier.graduate == graduate and flier.condition() == :fading)
+}
+
+spec fn is_weakest(graduate: Graduate, among: [Graduate], flying: [Cap]) -> Bool {
+  among.has(graduate) and any flier in flying {
+    flier.graduate == graduate and every other in flying {
+      if among.has(other.graduate) { flier.strength <= other.strength }
+    }
+  }
+}
+
+// Of equals, it's the one whose place comes first.
+fn weakest(among: [Graduate], flying: [Cap]) -> Graduate? {
+  claim (result is none) == every flier in flying { not among.has(flier.graduate) }
+  claim if result is some(graduate) { is_weakest(graduate, among, flying) }
+
+  flying.filter(flier => among.has(flier.graduate)).min_by(flier => flier.strength)?.graduate
 }
 
 const reading_ticks = 30
 
-// A cap that turns red is owed its warning until that has had the line for this many ticks in a
-// row.
+// A cap that turns red is owed the line for this many ticks in a row.
 const owed_ticks = 15
 
 // Shows one story at a time, until it's been read or is replaced.
@@ -149,7 +168,13 @@ pub type Ticker {
   pub readonly story: Story? = none,
   age: Size = 0,
   // The caps that are owed a warning, including one whose warning is on the line.
-  owed: List<Graduate> = [],
+  pub readonly owed: List<Graduate> = [],
+}
+
+spec fn Ticker.shows_farewell(self) -> Bool { @story?.urgency == :farewell }
+
+pub spec fn Ticker.puts_owed_first(self) -> Bool {
+  @owed.is_empty() or @shows_farewell() or @story?.fading is some(graduate) and @owed.has(graduate)
 }
 
 pub fn Ticker.new(opening: Str) -> Ticker {
@@ -184,6 +209,32 @@ pub fn Ticker.offer(edit self, take story: Story) {
 
 // Follows a journey through one tick.
 pub fn Ticker.tick(edit self, before: Journey, after: Journey) {
+  claim @puts_owed_first()
+
+  // A red cap is owed its warning from when it turns red until that has had its 15th tick.
+  claim every graduate: Graduate {
+    is_told = (old @story)?.fading == graduate and old @age + 1 >= 15
+    is_due = not is_fading(graduate, before) or (old @owed).has(graduate) and not is_told
+    @owed.has(graduate) == (is_fading(graduate, after) and is_due)
+  }
+
+  // Only a farewell cuts an owed warning short.
+  claim if (old @story)?.fading is some(graduate) {
+    if (old @owed).has(graduate) and is_fading(graduate, before) and @owed.has(graduate) {
+      @shows_farewell() or @story == old @story and @age == old @age + 1
+    }
+  }
+
+  // A warning that takes the line has all its time ahead of it, and no weaker cap is waiting.
+  claim if @story?.fading is some(graduate) and (old @story)?.fading != graduate {
+    @age == 0 and is_weakest(graduate, @owed, after.flock.flying)
+  }
+
+  // A farewell doesn't wait for any warning.
+  claim if after.flock.settled.size > before.flock.settled.size {
+    @shows_farewell() and @story?.fading is none
+  }
+
   if @age < reading_ticks { @age += 1 }
   told = if @age >= owed_ticks { @story?.fading } else { none }
   @owed.retain(graduate => graduate != told and is_fading(graduate, after))
@@ -195,9 +246,7 @@ pub fn Ticker.tick(edit self, before: Journey, after: Journey) {
   @owed += Graduate.all.filter(each => is_fading(each, after) and not is_fading(each, before))
   if is_held { return }
 
-  waiting = after.flock.flying.filter(flier => @owed.has(flier.graduate))
-  weakest = waiting.min_by(flier => flier.strength) else return
-  text = "{weakest.graduate.first_name} is nearly spent!"
-  @story = Story { text, urgency: :warning, fading: weakest.graduate }
+  next = weakest(@owed, after.flock.flying) else return
+  @story = Story { text: "{next.first_name} is nearly spent!", urgency: :warning, fading: next }
   @age = 0
 }
