@@ -1,4 +1,5 @@
 // Reads a frame back for tests, with the styles that `Frame.text` leaves out.
+import colors
 import extra/tui { Color, Frame, Run, Style }
 
 pub data Cell { char: Char, style: Style }
@@ -13,6 +14,13 @@ fn row_of(runs: [Run], columns: Size) -> List<Cell> {
 // The rows are from the top.
 pub fn of(frame: Frame) -> List<List<Cell>> {
   frame.runs().map(runs => row_of(runs, frame.columns))
+}
+
+// The cells as a terminal with these colors shows them.
+pub fn on_terminal(frame: Frame, palette: colors.ColorSupport) -> List<List<Cell>> {
+  var pane = tui.Pane.new(frame.columns, frame.rows, 0)
+  _ = pane.push(frame.runs().map(runs => tui.format_runs(runs, palette)).join("\r\n"))
+  of(pane.frame(0))
 }
 
 // What a terminal with 16 colors shows for this one. The bright ones are numbered from 8.

@@ -314,6 +314,27 @@ test "each steeple's tip is drawn at its own level, and there are no others" {
   }
 }
 
+test "route 27's squalls show in 16 colors, early and late" {
+  var game = Game.new(27)
+  for mile in [480, 1120, 1400] {
+    while game.app.journey.distance < mile { game.fly_on() }
+    game.press("")
+
+    window = Stage { route: game.app.journey.route, distance: mile, width: 80 }
+    var squally = 0
+    for row, line in cells.on_terminal(game.frame, :ansi16)[1..=16] {
+      clear = cells.in_16_colors(window.daylight(15 - row))
+      for column, cell in line {
+        if window.route.air_at(mile - 25 + column, 15 - row) != :squall { continue }
+        expect cell.style.color != cell.style.background and cell.style.background != clear
+        squally += 1
+      }
+    }
+
+    expect squally > 0
+  }
+}
+
 test "the roster shows who's tiring, who's resting and who has settled" {
   var game = Game.new(1)
   game.wait(1)
