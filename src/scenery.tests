@@ -1,3 +1,4 @@
+import colors { ColorSupport }
 import random
 import ./cells
 import ./degree { Degree }
@@ -79,4 +80,28 @@ test "every statue stands out in 16 colors" {
   figure = cells.of(frame)[levels - 1..levels + 2].flat_map(line => copy line[24..=26])
   inks = figure.filter(cell => cell.char != ' ').map(cell => cell.style.color)
   expect inks.size >= 3 and inks.all(ink => ink == inks[0]) and stands_out_in_16_colors(inks[0])
+}
+
+test "at every mile, each cell of a squall shows its mark, on a background unlike the sky's" {
+  palette = each(ColorSupport.ansi16, ColorSupport.ansi256, ColorSupport.true_color)
+
+  // Every stretch has the deepest squall that there can be, and the window is one stretch wide.
+  stormy = Route { passages: List.filled(37, route.Passage { floor: 0, roof: 6 }) }
+  var marks = Set<Char>()
+  for distance in 0..=route.length {
+    var frame = Frame.new((route.stretch, 10))
+    stage = Stage { route: stormy, distance, width: route.stretch }
+    draw(edit frame, stage)
+    for row, line in cells.on_terminal(frame, palette) {
+      clear = line[(-stage.left()).floor_mod(route.stretch)].style.background
+      for column, cell in line {
+        if stormy.air_at(stage.left() + column, 15 - row) != :squall { continue }
+        expect cell.style.color != cell.style.background and cell.style.background != clear
+        marks.add(cell.char)
+      }
+    }
+  }
+
+  // None is blank, so a squall reads without color too.
+  expect marks == Set.of(['▓', '/', '·', '\\'])
 }

@@ -1,3 +1,4 @@
+import colors { ColorSupport }
 import ./cells
 import ./class { class_size }
 import ./pilot
@@ -80,4 +81,30 @@ test "every statue has its head just under the perch, and its name at its feet" 
   perch_row = sky.levels - 1 - town.perch_level
   expect shown[perch_row][25].char == ' ' and shown[perch_row + 1][25].char != ' '
   expect frame.text().lines()[rows - 1].contains(perch.title)
+}
+
+test "every part of a cap stands out in a squall, whether it's fresh, tired, fading or settling" {
+  palette = each(ColorSupport.ansi16, ColorSupport.ansi256, ColorSupport.true_color)
+  var crowns = List<Color>()
+  _ = pilot.play(4078, (edit journey) => {
+    journey.shape.climb()
+    window = Stage { route: journey.route, distance: journey.distance, width: 30 }
+    var frame = Frame.new((30, 10))
+    scenery.draw(edit frame, window)
+    behind = cells.on_terminal(frame, palette)
+    draw(edit frame, window, journey)
+    for row, line in cells.on_terminal(frame, palette) {
+      for column, cell in line {
+        if journey.route.air_at(window.left() + column, 15 - row) != :squall { continue }
+        if cell == behind[row][column] { continue }
+
+        // A crown is reversed, so its color is what fills the cell.
+        expect cell.style.color != behind[row][column].style.background
+        expect cell.style.color != cell.style.background
+        if cell.style.reverse { crowns.push_unique(cell.style.color) }
+      }
+    }
+  })
+
+  expect crowns.size == 4
 }
