@@ -7,8 +7,10 @@ import ./town
 
 const cloud: Color = :rgb(246, 248, 255)
 const slate: Color = :rgb(70, 62, 84)
-const rain: Color = :rgb(190, 208, 236)
-const thundercloud: Color = :rgb(52, 56, 78)
+
+// In 16 colors these are white, black and yellow, on a squall's dark gray.
+const rain: Color = :rgb(214, 220, 232)
+const thundercloud: Color = :rgb(44, 48, 60)
 const lightning: Color = :rgb(255, 232, 110)
 
 // In 16 colors the sky is cyan, blue or red by turns, and this is black. A bluer one would vanish.

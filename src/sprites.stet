@@ -12,6 +12,7 @@ import ./town
 const felt: Color = :rgb(16, 16, 24)
 const white: Color = :rgb(255, 255, 255)
 const pewter: Color = :rgb(110, 110, 122)
+const silver: Color = :rgb(184, 184, 194)
 const gold: Color = :rgb(176, 108, 0)
 const amber: Color = :rgb(255, 190, 40)
 const red: Color = :rgb(214, 30, 40)
@@ -44,7 +45,7 @@ fn draw_cap(
   )
 
   // Reversing the colors keeps the crown solid on a terminal that has none.
-  ink = if crown == amber { felt } else { white }
+  ink = if crown == amber or crown == silver { felt } else { white }
   style = Style { color: crown, background: ink, reverse: true }
   stage.put(edit frame, column, level, "{graduate.initial}", style)
 }
@@ -82,7 +83,10 @@ fn draw_settled(edit frame: Frame, stage: Stage, journey: Journey) {
     start = (each.cap.column(each.distance), each.cap.level())
     spot = glide(start, perch, journey.distance + journey.landing_ticks - each.distance)
     pose: Pose = if spot == perch { :level } else { :nose_down }
-    draw_cap(edit frame, stage, spot, each.cap.graduate, pose, pewter)
+
+    // In 16 colors, pewter is the same gray as a squall.
+    crown = if journey.route.air_at(spot.0, spot.1) == :squall { silver } else { pewter }
+    draw_cap(edit frame, stage, spot, each.cap.graduate, pose, crown)
   }
 }
 

@@ -13,6 +13,9 @@ pub const sea_level = -1
 const sand: Color = :rgb(236, 212, 150)
 const sea: Color = :rgb(96, 170, 214)
 
+// In 16 colors this is dark gray, which the sky never is. A bluer one would vanish at dusk.
+const gloom: Color = :rgb(94, 100, 112)
+
 // The leader's column on the screen. The whole flock fits to its left.
 const leader_column = 25
 
@@ -50,7 +53,7 @@ pub fn Stage.backdrop(self, column: Int, level: Int) -> Color {
 
   match @route.air_at(column, level) {
     :calm => @daylight(level)
-    :squall => :rgb(88, 98, 124)
+    :squall => gloom
     :steeple => :rgb(238, 230, 212)
   }
 }
