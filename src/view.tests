@@ -807,6 +807,30 @@ test "the instructions say who's spared the rough air, and fit between the top l
   expect lines[14].contains("P, Q     pause, quit") and lines[21].contains("Press Space to toss")
 }
 
+test "the instructions say what makes a cap red before they speak of red caps, and lose nothing" {
+  screen = Game.before_toss(7, each(Degree.all)).screen
+  inside = screen.lines()[2..22].map(line => "{line.split_text("│").get(1) else ""}")
+  words = inside.join(" ").words().list().join(" ")
+  expected = """
+    The caps went up at commencement and decided to keep going.
+    Lead all eleven south to Cape Gown, past steeples and squalls.
+    The leader breaks the wind and tires fast.
+    The others ride their neighbors' wakes, and the back of a wide V can rest.
+    Trading places stirs up rough air, so pick your moment.
+    A crown turns amber at half strength and red at a quarter.
+    At Master's and Doctorate, red caps are spared rough air, unless all that move are red.
+    A cap that wears out settles on a statue.
+    ↑ ↓ steer the leader
+    ← → narrow the V to fit a gap, or widen it to rest
+    Space send the leader to the back
+    Enter call the most tired cap to the back
+    A to K call that cap to the back
+    P, Q pause, quit
+    """
+
+  expect words.cut_text(" Degree ").0 == expected.replace("\n", " ")
+}
+
 test "the degree can't be changed after the toss, paused or not" {
   var game = Game.new(7, :master)
   game.wait(each(0, 5))
