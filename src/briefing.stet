@@ -9,8 +9,9 @@ const story = """
   eleven south to Cape Gown, past steeples and squalls. The leader breaks
   the wind and tires fast. The others ride their neighbors' wakes, and the
   back of a wide V can rest. Trading places stirs up rough air, so pick
-  your moment. At Master's and Doctorate, red caps are spared rough air,
-  unless all that move are red. A cap that wears out settles on a statue.
+  your moment. A crown turns amber at half strength and red at a quarter.
+  At Master's and Doctorate, red caps are spared rough air, unless all
+  that move are red. A cap that wears out settles on a statue.
   """
 
 const controls = [
@@ -65,12 +66,13 @@ pub fn show(chosen: Degree) {
         "",
         "{Wind.updraft.arrow} {Wind.downdraft.arrow} A crosswind bends the wakes up or down. Fly tight.",
       )
-    })
 
-    ui.label(
-      "Press Space to toss your cap.",
-      style: Style { color: :yellow, bold: true },
-      align: :center,
-    )
+      // In 24 rows, there's no room for a gap above this.
+      ui.label(
+        "Press Space to toss your cap.",
+        style: Style { color: :yellow, bold: true },
+        align: :center,
+      )
+    })
   })
 }

@@ -800,11 +800,9 @@ test "1, 2 and 3 choose the degree, and the instructions show it and explain the
 test "the instructions say who's spared the rough air, and fit between the top line and the keys" {
   lines = Game.before_toss(7, each(Degree.all)).screen.lines()
   expect lines[1].contains("╭") and lines[22].contains("╰")
-  expect lines[6].contains("At Master's and Doctorate, red caps are spared rough air,")
-  expect lines[7].contains(
-    "unless all that move are red. A cap that wears out settles on a statue."
-  )
-  expect lines[14].contains("P, Q     pause, quit") and lines[21].contains("Press Space to toss")
+  expect lines[7].contains("At Master's and Doctorate, red caps are spared rough air, unless all")
+  expect lines[8].contains("that move are red. A cap that wears out settles on a statue.")
+  expect lines[15].contains("P, Q     pause, quit") and lines[21].contains("Press Space to toss")
 }
 
 test "the instructions say what makes a cap red before they speak of red caps, and lose nothing" {
