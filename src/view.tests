@@ -641,6 +641,30 @@ test "advice changes as soon as its cap is called back" {
   expect game.line() == "Ada is nearly spent! Fly wide and level, in mid-sky, to let them rest."
 }
 
+test "a long route number makes way for a wind's warning, unless both fit" {
+  var game = Game.new(Int.min_value(), :doctor)
+  warning = "Crosswind ahead, from above! Fly tight."
+  game.drift_to(100)
+  expect game.grass().starts_with(warning)
+  expect game.grass().trim_prefix(warning).trim() == "Doctorate · mile 100"
+
+  game.session.resize((120, 24))
+  game.press("")
+  expect game.grass().starts_with(warning)
+  expect game.grass().ends_with(" Route -9223372036854775808 · Doctorate · mile 100")
+
+  game.session.resize((80, 24))
+  game.drift_to(120)
+  expect game.grass().ends_with("Route -9223372036854775808 · Doctorate · mile 120")
+}
+
+test "a short route number stays beside a wind's warning" {
+  var game = Game.new(11, :master)
+  game.drift_to(570)
+  expect game.grass().starts_with("Crosswind ahead") and game.grass().contains("! Fly tight. ")
+  expect game.grass().ends_with(" Route 11 · Master's · mile 570")
+}
+
 test "a warning stands out from the chatter" {
   var game = Game.new(1)
   expect not cells.of(game.frame)[20][1].style.bold
