@@ -665,6 +665,51 @@ test "a short route number stays beside a wind's warning" {
   expect game.grass().ends_with(" Route 11 · Master's · mile 570")
 }
 
+// Every length that a route's number can have.
+fn route_numbers() -> List<Int> {
+  List.filled_by(19, zeros => Int(10).pow(zeros)) + [Int.min_value()]
+}
+
+test "the grass has the whole of any route's number if there's room, and otherwise none of it" {
+  degree = each(Degree.master, Degree.doctor)
+  var gaps = Set<Int>()
+  for number in route_numbers() {
+    var game = Game.new(number, degree)
+    while game.app.journey.is_flying() {
+      game.app.tick()
+      mile = game.app.journey.distance
+      if mile % 120 != 110 { continue }
+
+      for columns in [80, 81, 87, 92] {
+        game.session.resize((columns, 24))
+        game.press("")
+        due = warning_of(game.app.journey.route.wind_at(mile + 30)) else ""
+        warning = if game.line() == due or not game.app.journey.is_flying() { "" } else { due }
+        short = "{degree.title} · mile {mile}"
+        long = "Route {number} · {short}"
+
+        // The row has a blank at each end, and keeps four cells for the mile.
+        gap = columns - 2 - warning.size - long.char_count() - (4 - "{mile}".size)
+        gaps.add(gap)
+
+        // Its plain style tells it from a statue's plaque, which can have a digit too.
+        milestone = cells.of(game.frame)[19].filter(cell => cell.style == tui.Style {})
+        expect text_of(milestone).trim() == if gap > 0 { long } else { short }
+        expect game.grass().starts_with(warning)
+      }
+    }
+  }
+
+  expect gaps.has(0) and gaps.has(1)
+}
+
+test "the roll call has the whole of any route's number" {
+  number = each(route_numbers())
+  var game = Game.new(number)
+  game.drift_to_end()
+  expect game.screen.contains("Roll call for route {number} (Bachelor's)")
+}
+
 test "a warning stands out from the chatter" {
   var game = Game.new(1)
   expect not cells.of(game.frame)[20][1].style.bold
