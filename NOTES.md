@@ -46,6 +46,7 @@
 - The sky's wind marks never hide a cap or a hazard, and everything about the winds reads without color.
 - In 16 colors too, each cell of a squall shows its cloud, rain or lightning, on a background unlike the clear sky's at that level, and a squall reads without color. A cap stands out in one, so a settling cap's gray crown is paler there.
 - Thirty miles before each windy leg, the commentary names the wind and the width that suits it: wide for a headwind, and tight for a crosswind.
+- When a wind's warning and the route's number don't both fit on the grass, with a blank between them, "Route" and its number are left out, and the degree and the mile stay.
 - Advice to a fading cap is for the wind at that cap's own mile, and only promises a rest that the cap would get. If the width that suits it changes in the next thirty miles, a cap at the back is told both.
 - While "nearly spent" is on the line, its advice is what that cap would be given at that moment, in its present place and wind. A change of words doesn't restart its time.
 - From a wind's warning until the cap itself has entered that wind, advice that names only the other width says "for now" after that width. For a cap at the back it's a little shorter, to fit the line: "Fly tight for now, level in mid-sky, to let them rest."

@@ -57,10 +57,12 @@ pub fn progress(journey: Journey) {
 }
 
 // This lies on the grass at the picture's right, clear of the statue or the beach where a flight
-// ends.
-pub fn draw_milestone(edit frame: Frame, route_number: Int, journey: Journey) {
+// ends. Part of a route's number would read as another, so it's left out if it needs more `room`.
+fn draw_milestone(edit frame: Frame, route_number: Int, journey: Journey, room: Int) {
   mile = "{journey.distance}".pad_end(4)
-  text = " Route {route_number} · {journey.degree.title} · mile {mile} "
+  short = " {journey.degree.title} · mile {mile} "
+  long = " Route {route_number} ·{short}"
+  text = if long.char_count() <= room { long } else { short }
   frame.put(frame.columns - text.char_count(), frame.rows - 1, text, Style {})
 }
 
@@ -79,10 +81,16 @@ pub fn commentary(ticker: Ticker, journey: Journey) {
 }
 
 // A wind's warning mustn't be missed, so if another story has its line, it goes on the grass above.
-pub fn draw_displaced_forecast(edit frame: Frame, ticker: Ticker, journey: Journey) {
+pub fn draw_on_grass(edit frame: Frame, route_number: Int, ticker: Ticker, journey: Journey) {
+  var room: Int = frame.columns
   if news.forecast(journey) is some(text) and ticker.story?.text != text {
     frame.put(0, frame.rows - 1, " {text} ", story_style(:warning))
+
+    // The milestone can share the blank after it.
+    room -= 1 + text.char_count()
   }
+
+  draw_milestone(edit frame, route_number, journey, room)
 }
 
 const bar_width = 6

@@ -118,7 +118,6 @@ fn picture(app: App) {
     window = Stage { route: journey.route, distance: journey.distance, width: frame.columns }
     scenery.draw(edit frame, window)
     sprites.draw(edit frame, window, journey)
-    dashboard.draw_milestone(edit frame, app.route_number, journey)
-    dashboard.draw_displaced_forecast(edit frame, app.ticker, journey)
+    dashboard.draw_on_grass(edit frame, app.route_number, app.ticker, journey)
   })
 }
