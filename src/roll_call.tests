@@ -35,6 +35,12 @@ test "each name is read once with its own landing, and the Registrar doesn't cou
 test verdict {
   0  => "The statues have never been so well educated."
   1  => "A pass is a pass."
+  3  => "A pass is a pass."
+  4  => "Graduated with honorable mention."
+  6  => "Graduated with honorable mention."
+  7  => "Cum laude!"
+  8  => "Cum laude!"
+  9  => "Magna cum laude!"
   10 => "Magna cum laude!"
   11 => "Summa cum laude! Not one cap left behind."
 }

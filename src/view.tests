@@ -571,6 +571,12 @@ fn Game.expect_warning(edit self, first_mile: Int, last_mile: Int, name: Str) {
   }
 }
 
+test "the toss has the line for the first thirty miles" {
+  var game = Game.new(7)
+  game.expect_line(0, 29, "The caps go up, and decide to keep going.")
+  game.expect_line(30, 30, "")
+}
+
 test "a steeple can't take the line from a red cap's warning until that has had 15 ticks" {
   var game = Game.new(7)
   game.expect_line(584, 613, "Cleo is nearly spent! Press C to call them back.")
@@ -632,6 +638,21 @@ test "advice is for now until its cap has followed the point of the V into the n
     "Bo is nearly spent! Fly tight for now, and press B to call them back.",
   )
   game.expect_line(364, 382, "Bo is nearly spent! Fly wide, and press B to call them back.")
+}
+
+test "still air at the point of the V doesn't make advice for now" {
+  var game = Game.new(42, :master)
+  game.expect_line(353, 363, "Cleo is nearly spent! Fly tight, and press C to call them back.")
+  game.expect_line(364, 382, "Cleo is nearly spent! Press C to call them back.")
+
+  flown = game.app.journey.route
+  expect flown.wind_at(359).is_crosswind() and flown.wind_at(360) == :still
+}
+
+test "the last cap in the air is told that it's all alone" {
+  var game = Game.new(7)
+  game.expect_line(1394, 1423, "Jo is nearly spent! And all alone.")
+  game.expect_line(1424, 1424, "")
 }
 
 test "advice changes as soon as its cap is called back" {
@@ -819,6 +840,18 @@ test "the roll call names the degree, and ends with the mark and the best for ro
   expect game.last_line(flies_well: false) == marked(0, mark)
 }
 
+test "the roll call ends with the count, the verdict and the mark" {
+  var game = Game.new(7)
+  game.drift_to_end()
+  game.wait(44)
+  rows = game.screen.lines()[..22].map(row => "{row.replace("│", "").trim()}")
+  expect rows.filter(row => row != "").last_items(3) == [
+    "1 of 11 reached Cape Gown.",
+    "A pass is a pass.",
+    "Mark: 5 out of 100. Best for this route and degree: 5.",
+  ]
+}
+
 test "a better mark replaces the best, even if its roll call is skipped" {
   var game = Game.before_toss(1)
   expect game.last_line(flies_well: false) == marked(0, 0)
@@ -931,6 +964,32 @@ test "a pause hides nothing but the keys, and says how to fly on, even straight 
 
   game.press(each("p", " "))
   expect cells.of(game.frame) == flying and game.order() == order
+}
+
+test "the bottom row lists the keys, in flight and at the roll call" {
+  var game = Game.new(7)
+  expect game.screen.lines()[23].trim()
+    == "↑↓ steer  ←→ width  Space new leader  Enter/A-K call back  P pause  Q quit"
+
+  game.drift_to_end()
+  expect game.screen.lines()[23].trim() == "R fly this route again  N new route  Q quit"
+}
+
+test "a window that's too small only asks for a larger one" {
+  var game = Game.new(7)
+  game.session.resize((79, 24))
+  game.press("")
+  expect game.screen.trim() == "Please make the window at least 80 by 24, or press Q to quit."
+}
+
+test "a taller window gets margins, and the top line spans a wider one" {
+  var game = Game.new(7)
+  game.session.resize((100, 30))
+  game.press("")
+  rows = cells.of(game.frame).map(row => text_of(row))
+  expect rows.size == 30 and (rows[..3] + rows[27..]).all(row => row.is_blank())
+  expect rows[3].starts_with(" Commencement") and rows[26].starts_with(" ↑↓ steer")
+  expect rows[3].char_count() == 100 and rows[3].ends_with(" 11 aloft ")
 }
 
 test "the flock waits while the window is too small" {
