@@ -40,8 +40,8 @@ fn advice(place: Size, journey: Journey) -> Text {
   // The warning on the grass may be asking for the other width, or the point of the V may be in
   // that wind already.
   ahead = [coming_wind(journey), journey.route.wind_at(journey.distance)]
-  is_brief = ahead.any(next => next != :still and width_for(next) != width)
-  fly = if is_brief { "Fly {width} for now" } else { "Fly {width}" }
+  is_for_now = ahead.any(next => next != :still and width_for(next) != width)
+  fly = if is_for_now { "Fly {width} for now" } else { "Fly {width}" }
   if not journey.flock.is_at_back(place) {
     // In a wind, the back of a V of the wrong width may be no better than the middle.
     press = if wind == :still { "Press" } else { "{fly}, and press" }
@@ -50,7 +50,7 @@ fn advice(place: Size, journey: Journey) -> Text {
 
   // To rest, a cap needs two rows ahead of it, and a wing that isn't flattened by the sky's edge.
   later = journey.route.wind_at(min(flier.column(journey.distance) + notice, route.length - 1))
-  posture = if is_brief { "{fly}, level in mid-sky" } else { "{fly} and level, in mid-sky" }
+  posture = if is_for_now { "{fly}, level in mid-sky" } else { "{fly} and level, in mid-sky" }
   match journey.flock.flying.size {
     1 => "And all alone."
     2 | 3 => "Too few are left to give them a rest."
@@ -130,8 +130,7 @@ pub fn between(before: Journey, after: Journey) -> Story? {
   Story { text: try chatter(before, after), urgency: :chatter }
 }
 
-// Whether this cap is red, and still on its way.
-fn is_fading(graduate: Graduate, journey: Journey) -> Bool {
+fn is_fading_in_flight(graduate: Graduate, journey: Journey) -> Bool {
   // The numbers here and below are the rule's, so that a change to the code's can't change both.
   claim result
     == (journey.distance < 1440 and any flier in journey.flock.flying {
@@ -214,13 +213,13 @@ pub fn Ticker.tick(edit self, before: Journey, after: Journey) {
   // A red cap is owed its warning from when it turns red until that has had its 15th tick.
   claim every graduate: Graduate {
     is_told = (old @story)?.fading == graduate and old @age + 1 >= 15
-    is_due = not is_fading(graduate, before) or (old @owed).has(graduate) and not is_told
-    @owed.has(graduate) == (is_fading(graduate, after) and is_due)
+    is_due = not is_fading_in_flight(graduate, before) or (old @owed).has(graduate) and not is_told
+    @owed.has(graduate) == (is_fading_in_flight(graduate, after) and is_due)
   }
 
   // Only a farewell cuts an owed warning short.
   claim if (old @story)?.fading is some(graduate) {
-    if (old @owed).has(graduate) and is_fading(graduate, before) and @owed.has(graduate) {
+    if (old @owed).has(graduate) and is_fading_in_flight(graduate, before) and @owed.has(graduate) {
       @shows_farewell() or @story == old @story and @age == old @age + 1
     }
   }
@@ -237,13 +236,15 @@ pub fn Ticker.tick(edit self, before: Journey, after: Journey) {
 
   if @age < reading_ticks { @age += 1 }
   told = if @age >= owed_ticks { @story?.fading } else { none }
-  @owed.retain(graduate => graduate != told and is_fading(graduate, after))
+  @owed.retain(graduate => graduate != told and is_fading_in_flight(graduate, after))
   if @age >= reading_ticks { @story = none }
   if between(before, after) is some(story) { @offer(story) }
 
   // This is asked first, so that a cap that turns red again can't count its last warning's time.
   is_held = @is_held()
-  @owed += Graduate.all.filter(each => is_fading(each, after) and not is_fading(each, before))
+  @owed += Graduate.all.filter(
+    each => is_fading_in_flight(each, after) and not is_fading_in_flight(each, before)
+  )
   if is_held { return }
 
   next = weakest(@owed, after.flock.flying) else return

@@ -124,7 +124,7 @@ test "a cap that fades as it arrives isn't to be called back, and the arrival is
     journey.tick()
   }
 
-  expect not is_fading(:ines, before)
+  expect not is_fading_in_flight(:ines, before)
   expect journey.flock.flying.any(flier => flier.graduate == :ines and flier.condition() == :fading)
   expect told(before, journey)?.text == "Cape Gown! Tassels to the left, everyone."
 }
