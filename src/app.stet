@@ -3,7 +3,8 @@ import ./class { Graduate, class_size }
 import ./degree { Degree }
 import ./flock { is_rightful_leader, is_unmoved }
 import ./journey { Journey, Mark }
-import ./news { Ticker }
+import ./news
+import ./ticker { Ticker }
 
 // The roll call reads a name in this many ticks.
 const ticks_per_name = 4

@@ -4,8 +4,9 @@ import extra/tui { Color, Frame, Style }
 import ./cap { Cap, Condition, full_strength }
 import ./class { Graduate }
 import ./journey { Journey }
-import ./news { Ticker, Urgency }
+import ./news { Urgency }
 import ./route
+import ./ticker { Ticker }
 import ./wind { Wind }
 
 const faint = Style { dim: true }

@@ -1,5 +1,4 @@
-// The line of commentary under the picture. It's worked out from what has just changed, and from
-// the warnings that red caps are still owed.
+// The stories that the commentary can tell, which are worked out from what has just changed.
 import ./cap { Cap }
 import ./class { Graduate }
 import ./formation { Spread, row_of }
@@ -28,7 +27,7 @@ fn newly_in(air: Air, before: Journey, after: Journey) -> Cap? {
 // How many miles ahead the commentary looks for a change in the wind.
 const notice = 30
 
-fn advice(place: Size, journey: Journey) -> Text {
+pub fn advice(place: Size, journey: Journey) -> Text {
   require place < journey.flock.flying.size
   claim never panics
   claim terminates
@@ -128,126 +127,4 @@ pub fn between(before: Journey, after: Journey) -> Story? {
 
   if warning(before, after) is some(text) { return Story { text, urgency: :warning } }
   Story { text: try chatter(before, after), urgency: :chatter }
-}
-
-fn is_fading_in_flight(graduate: Graduate, journey: Journey) -> Bool {
-  // The numbers here and below are the rule's, so that a change to the code's can't change both.
-  claim result
-    == (journey.distance < 1440 and any flier in journey.flock.flying {
-      flier.graduate == graduate and flier.strength <= 7500
-    })
-
-  if not journey.is_flying() { return false }
-  journey.flock.flying.any(flier => flier.graduate == graduate and flier.condition() == :fading)
-}
-
-spec fn is_weakest(graduate: Graduate, among: [Graduate], flying: [Cap]) -> Bool {
-  among.has(graduate) and any flier in flying {
-    flier.graduate == graduate and every other in flying {
-      if among.has(other.graduate) { flier.strength <= other.strength }
-    }
-  }
-}
-
-// Of equals, it's the one whose place comes first.
-fn weakest(among: [Graduate], flying: [Cap]) -> Graduate? {
-  claim (result is none) == every flier in flying { not among.has(flier.graduate) }
-  claim if result is some(graduate) { is_weakest(graduate, among, flying) }
-
-  flying.filter(flier => among.has(flier.graduate)).min_by(flier => flier.strength)?.graduate
-}
-
-const reading_ticks = 30
-
-// A cap that turns red is owed the line for this many ticks in a row.
-const owed_ticks = 15
-
-// Shows one story at a time, until it's been read or is replaced.
-pub type Ticker {
-  pub readonly story: Story? = none,
-  age: Size = 0,
-  // The caps that are owed a warning, including one whose warning is on the line.
-  pub readonly owed: List<Graduate> = [],
-}
-
-spec fn Ticker.shows_farewell(self) -> Bool { @story?.urgency == :farewell }
-
-pub spec fn Ticker.puts_owed_first(self) -> Bool {
-  @owed.is_empty() or @shows_farewell() or @story?.fading is some(graduate) and @owed.has(graduate)
-}
-
-pub fn Ticker.new(opening: Str) -> Ticker {
-  Ticker { story: Story { text: opening, urgency: :chatter } }
-}
-
-// What the line says at this moment of the journey that it's following.
-pub fn Ticker.line(self, journey: Journey) -> Text {
-  shown = @story else return ""
-  graduate = shown.fading else return shown.text
-
-  // The keys do nothing once the flock has arrived, so there's no advice to give.
-  if not journey.is_flying() { return shown.text }
-
-  place = journey.flock.place_of(graduate) else panic("a cap is fading on its statue")
-  "{shown.text} {advice(place, journey)}"
-}
-
-// Whether the line has a farewell or an owed warning, which only a farewell can cut short.
-fn Ticker.is_held(self) -> Bool {
-  shown = @story else return false
-  shown.urgency == :farewell or shown.fading is some(graduate) and @owed.has(graduate)
-}
-
-// A story doesn't interrupt a more pressing one.
-pub fn Ticker.offer(edit self, take story: Story) {
-  if @is_held() and story.urgency != :farewell { return }
-  if @story is some(shown) and Int(shown.urgency) > Int(story.urgency) { return }
-  @story = story
-  @age = 0
-}
-
-// Follows a journey through one tick.
-pub fn Ticker.tick(edit self, before: Journey, after: Journey) {
-  claim @puts_owed_first()
-
-  // A red cap is owed its warning from when it turns red until that has had its 15th tick.
-  claim every graduate: Graduate {
-    is_told = (old @story)?.fading == graduate and old @age + 1 >= 15
-    is_due = not is_fading_in_flight(graduate, before) or (old @owed).has(graduate) and not is_told
-    @owed.has(graduate) == (is_fading_in_flight(graduate, after) and is_due)
-  }
-
-  // Only a farewell cuts an owed warning short.
-  claim if (old @story)?.fading is some(graduate) {
-    if (old @owed).has(graduate) and is_fading_in_flight(graduate, before) and @owed.has(graduate) {
-      @shows_farewell() or @story == old @story and @age == old @age + 1
-    }
-  }
-
-  // A warning that takes the line has all its time ahead of it, and no weaker cap is waiting.
-  claim if @story?.fading is some(graduate) and (old @story)?.fading != graduate {
-    @age == 0 and is_weakest(graduate, @owed, after.flock.flying)
-  }
-
-  // A farewell doesn't wait for any warning.
-  claim if after.flock.settled.size > before.flock.settled.size {
-    @shows_farewell() and @story?.fading is none
-  }
-
-  if @age < reading_ticks { @age += 1 }
-  told = if @age >= owed_ticks { @story?.fading } else { none }
-  @owed.retain(graduate => graduate != told and is_fading_in_flight(graduate, after))
-  if @age >= reading_ticks { @story = none }
-  if between(before, after) is some(story) { @offer(story) }
-
-  // This is asked first, so that a cap that turns red again can't count its last warning's time.
-  is_held = @is_held()
-  @owed += Graduate.all.filter(
-    each => is_fading_in_flight(each, after) and not is_fading_in_flight(each, before)
-  )
-  if is_held { return }
-
-  next = weakest(@owed, after.flock.flying) else return
-  @story = Story { text: "{next.first_name} is nearly spent!", urgency: :warning, fading: next }
-  @age = 0
 }

@@ -1,17 +1,13 @@
 import ./formation { Formation }
 import ./pilot
 import ./route { Route }
+import ./ticker { empty_ticker }
 
 // What an empty line would say after this tick.
 fn told(before: Journey, after: Journey) -> Story? {
-  var ticker = Ticker {}
+  var ticker = empty_ticker()
   ticker.tick(before, after)
   Story { ..try ticker.story, text: ticker.line(after) }
-}
-
-fn Ticker.tick_quietly(edit self) {
-  journey = Journey.new(1)
-  @tick(journey, journey)
 }
 
 fn stories(each_tick: fn(edit Journey)) -> List<Text> {
@@ -79,24 +75,6 @@ test "every tick in which any cap gets into trouble is reported, and no other is
   }
 }
 
-test "a warning replaces the one before it" {
-  var ticker = Ticker.new("Hello")
-  ticker.offer(Story { text: "Look out", urgency: :warning })
-  ticker.offer(Story { text: "Duck", urgency: :warning })
-  expect ticker.story?.text == "Duck"
-}
-
-test "a farewell isn't interrupted by chatter, and goes when it's been read" {
-  var ticker = Ticker.new("Hello")
-  ticker.offer(Story { text: "Goodbye", urgency: :farewell })
-  ticker.offer(Story { text: "Anyway", urgency: :chatter })
-  for _ in 1..reading_ticks { ticker.tick_quietly() }
-  expect ticker.story?.text == "Goodbye"
-
-  ticker.tick_quietly()
-  expect ticker.story is none
-}
-
 test "the player isn't told to call back a cap that's at the back already" {
   journey = Journey.new(1)
   expect advice(8, journey) == "Press I to call them back."
@@ -124,7 +102,7 @@ test "a cap that fades as it arrives isn't to be called back, and the arrival is
     journey.tick()
   }
 
-  expect not is_fading_in_flight(:ines, before)
+  expect before.flock.flying.any(flier => flier.graduate == :ines and flier.condition() != :fading)
   expect journey.flock.flying.any(flier => flier.graduate == :ines and flier.condition() == :fading)
   expect told(before, journey)?.text == "Cape Gown! Tassels to the left, everyone."
 }
@@ -172,16 +150,6 @@ test "advice works if it's followed, and a fading cap gets some whenever any wou
       }
     }
   }
-}
-
-test "farewells don't queue" {
-  var ticker = Ticker.new("Hello")
-  ticker.offer(Story { text: "Goodbye", urgency: :farewell })
-  ticker.offer(Story { text: "So long", urgency: :farewell })
-  expect ticker.story?.text == "So long"
-
-  for _ in 0..reading_ticks { ticker.tick_quietly() }
-  expect ticker.story is none
 }
 
 test "each windy leg is announced once, thirty miles ahead, even as the lead changes" {
@@ -275,7 +243,7 @@ test "advice to a fading cap works in its own wind, and in the one that's coming
 
   // Route 493 is the first on which the best that can be done for a cap is to spare it.
   for number in List.filled_by(150, index => index + 1) + [493] {
-    var journey = Journey.new(number, :doctor), ticker = Ticker {}, line = ""
+    var journey = Journey.new(number, :doctor), ticker = empty_ticker(), line = ""
     while journey.is_flying() {
       pilot.steer(edit journey, Spread.all[number % 4])
       if number % 3 > 0 { pilot.rotate(edit journey, 10 * (number % 3)) }
