@@ -24,13 +24,12 @@ pub type App {
   // While any cap is owed its warning, the line shows an owed warning or a farewell.
   claim @ticker.puts_owed_first()
   // The line never warns of a cap that has settled.
-  claim every each in @journey.flock.settled { @ticker.story?.fading != each.cap.graduate }
+  claim every each in @journey.flock.settled { @ticker.story != :nearly_spent(each.cap.graduate) }
 
 pub type Command = climb | dive | widen | narrow | relieve_leader | call_most_tired | call(Graduate)
 
 pub fn App.new(route_number: Int, degree: Degree = :bachelor) -> App {
-  ticker = Ticker.new("The caps go up, and decide to keep going.")
-  App { route_number, journey: Journey.new(route_number, degree), ticker }
+  App { route_number, journey: Journey.new(route_number, degree), ticker: Ticker.new() }
 }
 
 // Gets ready for another flight at the same degree.

@@ -89,7 +89,7 @@ fn Ledger.tick(edit self, before: Journey, after: Journey) {
   if waiting.first() is some(next) {
     @warned_of = next.graduate
     @ticks_on_line = 1
-  } else if @ticks_on_line > 30 or news.between(before, after)?.urgency == :warning {
+  } else if @ticks_on_line > 30 or news.between(before, after)?.urgency() == :warning {
     @warned_of = none
   }
 }

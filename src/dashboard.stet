@@ -8,6 +8,7 @@ import ./news { Urgency }
 import ./route
 import ./ticker { Ticker }
 import ./wind { Wind }
+import ./wording
 
 const faint = Style { dim: true }
 const strong = Style { bold: true }
@@ -76,7 +77,7 @@ table story_style(urgency: Urgency) -> Style {
 pub fn commentary(ticker: Ticker, journey: Journey) {
   ui.canvas(height: :fixed(1), (edit frame) => {
     if ticker.story is some(story) {
-      frame.put(1, 0, ticker.line(journey), story_style(story.urgency))
+      frame.put(1, 0, ticker.line(journey), story_style(story.urgency()))
     }
   })
 }
@@ -84,7 +85,8 @@ pub fn commentary(ticker: Ticker, journey: Journey) {
 // A wind's warning mustn't be missed, so if another story has its line, it goes on the grass above.
 pub fn draw_on_grass(edit frame: Frame, route_number: Int, ticker: Ticker, journey: Journey) {
   var room: Int = frame.columns
-  if news.forecast(journey) is some(text) and ticker.story?.text != text {
+  if news.forecast(journey) is some(forecast) and ticker.story != forecast {
+    text = wording.line(forecast, journey)
     frame.put(0, frame.rows - 1, " {text} ", story_style(:warning))
 
     // The milestone can share the blank after it.

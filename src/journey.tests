@@ -1,7 +1,7 @@
 import ./pilot
 import ./route { Passage, open_sky }
 import ./sky { Position }
-import ./ticker { Ticker }
+import ./ticker { Ticker, empty_ticker }
 import ./wind { Wind }
 
 fn Journey.arrivals(self) -> Int { @roll_call().count(((_, landing)) => landing == :cape_gown) }
@@ -384,7 +384,7 @@ test "when a classmate settles, it's a cap's strength after that tick that decid
 
 // What the line says after this tick, if it only had chatter.
 fn told(before: Journey, after: Journey) -> Text {
-  var ticker = Ticker.new("Hello")
+  var ticker = Ticker.new()
   ticker.tick(before, after)
   ticker.line(after)
 }
@@ -462,7 +462,7 @@ test "a cap at the back is told that the other width is for now, and it still fi
 
 // The line after each tick, if the front caps have these strengths for these numbers of ticks.
 fn lines_while(spells: [(Int, List<Strength>)]) -> List<Text> {
-  var ticker = Ticker.new(""), before = level_flight(:bachelor, []), lines = List<Text>()
+  var ticker = empty_ticker(), before = level_flight(:bachelor, []), lines = List<Text>()
   for (ticks, strengths) in spells {
     after = level_flight(:bachelor, strengths)
     for _ in 0..ticks {

@@ -1,20 +1,22 @@
-import ./formation { Formation }
+import ./formation { Formation, Spread }
 import ./pilot
 import ./route { Route }
-import ./ticker { empty_ticker }
+import ./ticker { Ticker, empty_ticker }
+import ./wording
 
-// What an empty line would say after this tick.
-fn told(before: Journey, after: Journey) -> Story? {
+// An empty line, after it has followed this tick.
+fn told(before: Journey, after: Journey) -> Ticker {
   var ticker = empty_ticker()
   ticker.tick(before, after)
-  Story { ..try ticker.story, text: ticker.line(after) }
+  ticker
 }
 
 fn stories(each_tick: fn(edit Journey)) -> List<Text> {
   var texts = List<Text>(), before = Journey.new(1)
   _ = pilot.play(1, (edit journey) => {
     each_tick(edit journey)
-    if told(before, journey) is some(story) { texts.push(story.text) }
+    text = told(before, journey).line(journey)
+    if text != "" { texts.push(text) }
     before = journey
   })
 
@@ -67,18 +69,13 @@ test "every tick in which any cap gets into trouble is reported, and no other is
     before = journey
     journey.tick()
     openings = due(before, journey)
-    if told(before, journey) is some(story) and story.urgency != :chatter {
-      expect openings.any(opening => story.text.starts_with(opening))
+    ticker = told(before, journey)
+    if ticker.story is some(story) and story.urgency() != :chatter {
+      expect openings.any(opening => ticker.line(journey).starts_with(opening))
     } else {
       expect openings.is_empty()
     }
   }
-}
-
-test "the player isn't told to call back a cap that's at the back already" {
-  journey = Journey.new(1)
-  expect advice(8, journey) == "Press I to call them back."
-  expect advice(9, journey) == "Fly wide and level, in mid-sky, to let them rest."
 }
 
 test "a cap with only one other left isn't promised a rest" {
@@ -90,7 +87,7 @@ test "a cap with only one other left isn't promised a rest" {
   }
 
   expect journey.flock.flying.size == 2
-  expect told(before, journey)?.text
+  expect told(before, journey).line(journey)
     == "Kofi is nearly spent! Too few are left to give them a rest."
 }
 
@@ -104,7 +101,7 @@ test "a cap that fades as it arrives isn't to be called back, and the arrival is
 
   expect before.flock.flying.any(flier => flier.graduate == :ines and flier.condition() != :fading)
   expect journey.flock.flying.any(flier => flier.graduate == :ines and flier.condition() == :fading)
-  expect told(before, journey)?.text == "Cape Gown! Tassels to the left, everyone."
+  expect told(before, journey).line(journey) == "Cape Gown! Tassels to the left, everyone."
 }
 
 fn can_be_called_back(graduate: Graduate, journey: Journey) -> Bool {
@@ -137,15 +134,17 @@ test "advice works if it's followed, and a fading cap gets some whenever any wou
 
       before = copy journey
       journey.tick()
-      story = told(before, journey) else continue
-      about = Graduate.all.first_where(each => story.text.starts_with("{each.first_name} is "))
-        else continue
+      text = told(before, journey).line(journey)
+      if text == "" { continue }
 
-      if story.text.contains("Space") { expect can_be_called_back(about, journey) }
-      if story.text.contains("nearly spent") {
+      about =
+        Graduate.all.first_where(each => text.starts_with("{each.first_name} is ")) else continue
+
+      if text.contains("Space") { expect can_be_called_back(about, journey) }
+      if text.contains("nearly spent") {
         can_call = can_be_called_back(about, journey)
-        expect story.text.contains("Press {about.initial} ") == can_call
-        expect story.text.contains("Fly wide and level, in mid-sky")
+        expect text.contains("Press {about.initial} ") == can_call
+        expect text.contains("Fly wide and level, in mid-sky")
           == (not can_call and can_rest(about, journey))
       }
     }
@@ -159,8 +158,9 @@ test "each windy leg is announced once, thirty miles ahead, even as the lead cha
     pilot.read_winds(edit journey)
     if journey.distance % 120 == 91 { journey.call_back(0) }
     journey.tick()
-    if told(before, journey) is some(story) and story.text.contains("wind ahead") {
-      expect story.urgency == :warning
+    ticker = told(before, journey)
+    if ticker.line(journey).contains("wind ahead") {
+      expect ticker.story?.urgency() == :warning
       miles.push(journey.distance)
     }
   }
@@ -194,7 +194,7 @@ fn check_advice(text: Str, place: Size, journey: Journey) -> Text {
   mile = flier.column(journey.distance)
   (now, later) = (journey.route.wind_at(mile), journey.route.wind_at(min(mile + 30, 1439)))
   words = text.replace(",", "").words().list()
-  warned = forecast(journey) else ""
+  warned = forecast(journey).map(story => wording.line(story, journey)) else ""
   at_point = journey.route.wind_at(journey.distance)
   is_point_at_odds = at_point != :still and at_point.is_crosswind() != now.is_crosswind()
   is_at_odds =

@@ -3,6 +3,7 @@ import ./cap { Cap }
 import ./class { Graduate }
 import ./journey { Journey }
 import ./news { Story }
+import ./wording
 
 fn is_fading_in_flight(graduate: Graduate, journey: Journey) -> Bool {
   // The numbers here and below are the rule's, so that a change to the code's can't change both.
@@ -44,38 +45,30 @@ pub type Ticker {
   pub readonly owed: List<Graduate> = [],
 }
 
-spec fn Ticker.shows_farewell(self) -> Bool { @story?.urgency == :farewell }
+spec fn Ticker.shows_farewell(self) -> Bool { @story is some(:farewell(_, _)) }
 
 pub spec fn Ticker.puts_owed_first(self) -> Bool {
-  @owed.is_empty() or @shows_farewell() or @story?.fading is some(graduate) and @owed.has(graduate)
+  @owed.is_empty()
+    or @shows_farewell()
+    or @story is some(:nearly_spent(graduate)) and @owed.has(graduate)
 }
 
-pub fn Ticker.new(opening: Str) -> Ticker {
-  Ticker { story: Story { text: opening, urgency: :chatter } }
-}
+pub fn Ticker.new() -> Ticker { Ticker { story: :toss } }
 
 // What the line says at this moment of the journey that it's following.
 pub fn Ticker.line(self, journey: Journey) -> Text {
-  shown = @story else return ""
-  graduate = shown.fading else return shown.text
-
-  // The keys do nothing once the flock has arrived, so there's no advice to give.
-  if not journey.is_flying() { return shown.text }
-
-  place = journey.flock.place_of(graduate) else panic("a cap is fading on its statue")
-  "{shown.text} {news.advice(place, journey)}"
+  if @story is some(shown) { wording.line(shown, journey) } else { "" }
 }
 
 // Whether the line has a farewell or an owed warning, which only a farewell can cut short.
 fn Ticker.is_held(self) -> Bool {
-  shown = @story else return false
-  shown.urgency == :farewell or shown.fading is some(graduate) and @owed.has(graduate)
+  @story is some(:farewell(_, _)) or @story is some(:nearly_spent(graduate)) and @owed.has(graduate)
 }
 
 // A story doesn't interrupt a more pressing one.
 pub fn Ticker.offer(edit self, take story: Story) {
-  if @is_held() and story.urgency != :farewell { return }
-  if @story is some(shown) and Int(shown.urgency) > Int(story.urgency) { return }
+  if @is_held() and story.urgency() != :farewell { return }
+  if @story is some(shown) and Int(shown.urgency()) > Int(story.urgency()) { return }
   @story = story
   @age = 0
 }
@@ -86,30 +79,28 @@ pub fn Ticker.tick(edit self, before: Journey, after: Journey) {
 
   // A red cap is owed its warning from when it turns red until that has had its 15th tick.
   claim every graduate: Graduate {
-    is_told = (old @story)?.fading == graduate and old @age + 1 >= 15
+    is_told = old @story == :nearly_spent(graduate) and old @age + 1 >= 15
     is_due = not is_fading_in_flight(graduate, before) or (old @owed).has(graduate) and not is_told
     @owed.has(graduate) == (is_fading_in_flight(graduate, after) and is_due)
   }
 
   // Only a farewell cuts an owed warning short.
-  claim if (old @story)?.fading is some(graduate) {
+  claim if (old @story) is some(:nearly_spent(graduate)) {
     if (old @owed).has(graduate) and is_fading_in_flight(graduate, before) and @owed.has(graduate) {
       @shows_farewell() or @story == old @story and @age == old @age + 1
     }
   }
 
   // A warning that takes the line has all its time ahead of it, and no weaker cap is waiting.
-  claim if @story?.fading is some(graduate) and (old @story)?.fading != graduate {
+  claim if @story is some(:nearly_spent(graduate)) and @story != old @story {
     @age == 0 and is_weakest(graduate, @owed, after.flock.flying)
   }
 
   // A farewell doesn't wait for any warning.
-  claim if after.flock.settled.size > before.flock.settled.size {
-    @shows_farewell() and @story?.fading is none
-  }
+  claim if after.flock.settled.size > before.flock.settled.size { @shows_farewell() }
 
   if @age < reading_ticks { @age += 1 }
-  told = if @age >= owed_ticks { @story?.fading } else { none }
+  told = if @age >= owed_ticks and @story is some(:nearly_spent(warned)) { warned } else { none }
   @owed.retain(graduate => graduate != told and is_fading_in_flight(graduate, after))
   if @age >= reading_ticks { @story = none }
   if news.between(before, after) is some(story) { @offer(story) }
@@ -122,6 +113,6 @@ pub fn Ticker.tick(edit self, before: Journey, after: Journey) {
   if is_held { return }
 
   next = weakest(@owed, after.flock.flying) else return
-  @story = Story { text: "{next.first_name} is nearly spent!", urgency: :warning, fading: next }
+  @story = :nearly_spent(next)
   @age = 0
 }

@@ -6,28 +6,28 @@ fn Ticker.tick_quietly(edit self) {
 }
 
 test "a warning replaces the one before it" {
-  var ticker = Ticker.new("Hello")
-  ticker.offer(Story { text: "Look out", urgency: :warning })
-  ticker.offer(Story { text: "Duck", urgency: :warning })
-  expect ticker.story?.text == "Duck"
+  var ticker = Ticker.new()
+  ticker.offer(:struck(:ada))
+  ticker.offer(:soaked(:bo))
+  expect ticker.story == :soaked(:bo)
 }
 
 test "a farewell isn't interrupted by chatter, and goes when it's been read" {
-  var ticker = Ticker.new("Hello")
-  ticker.offer(Story { text: "Goodbye", urgency: :farewell })
-  ticker.offer(Story { text: "Anyway", urgency: :chatter })
+  var ticker = Ticker.new()
+  ticker.offer(:farewell(:ada, :founder))
+  ticker.offer(:new_leader(:bo))
   for _ in 1..reading_ticks { ticker.tick_quietly() }
-  expect ticker.story?.text == "Goodbye"
+  expect ticker.story == :farewell(:ada, :founder)
 
   ticker.tick_quietly()
   expect ticker.story is none
 }
 
 test "farewells don't queue" {
-  var ticker = Ticker.new("Hello")
-  ticker.offer(Story { text: "Goodbye", urgency: :farewell })
-  ticker.offer(Story { text: "So long", urgency: :farewell })
-  expect ticker.story?.text == "So long"
+  var ticker = Ticker.new()
+  ticker.offer(:farewell(:ada, :founder))
+  ticker.offer(:farewell(:bo, :donor))
+  expect ticker.story == :farewell(:bo, :donor)
 
   for _ in 0..reading_ticks { ticker.tick_quietly() }
   expect ticker.story is none

@@ -509,9 +509,9 @@ test "each wind's warning is on the screen for its thirty miles, whatever else i
         if due is some(text) {
           expect game.screen.lines()[19..=20].any(line => line.starts_with(" {text}"))
           expect game.screen.contains("Route {number} · Doctorate")
-          if game.app.ticker.story is some(story) and story.text != text {
+          if game.app.ticker.story is some(story) and game.app.ticker.line(journey) != text {
             expect game.screen.lines()[20].trim() == game.app.ticker.line(journey)
-            rivals.add(story.urgency)
+            rivals.add(story.urgency())
           }
         }
       }
