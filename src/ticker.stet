@@ -5,33 +5,6 @@ import ./journey { Journey }
 import ./news { Story }
 import ./wording
 
-fn is_fading_in_flight(graduate: Graduate, journey: Journey) -> Bool {
-  // The numbers here and below are the rule's, so that a change to the code's can't change both.
-  claim result
-    == (journey.distance < 1440 and any flier in journey.flock.flying {
-      flier.graduate == graduate and flier.strength <= 7500
-    })
-
-  if not journey.is_flying() { return false }
-  journey.flock.flying.any(flier => flier.graduate == graduate and flier.condition() == :fading)
-}
-
-spec fn is_weakest(graduate: Graduate, among: [Graduate], flying: [Cap]) -> Bool {
-  among.has(graduate) and any flier in flying {
-    flier.graduate == graduate and every other in flying {
-      if among.has(other.graduate) { flier.strength <= other.strength }
-    }
-  }
-}
-
-// Of equals, it's the one whose place comes first.
-fn weakest(among: [Graduate], flying: [Cap]) -> Graduate? {
-  claim (result is none) == every flier in flying { not among.has(flier.graduate) }
-  claim if result is some(graduate) { is_weakest(graduate, among, flying) }
-
-  flying.filter(flier => among.has(flier.graduate)).min_by(flier => flier.strength)?.graduate
-}
-
 const reading_ticks = 30
 
 // A cap that turns red is owed the line for this many ticks in a row.
@@ -66,9 +39,13 @@ fn Ticker.is_held(self) -> Bool {
 }
 
 // A story doesn't interrupt a more pressing one.
-pub fn Ticker.offer(edit self, take story: Story) {
+pub fn Ticker.offer(edit self, story: Story) {
   if @is_held() and story.urgency() != :farewell { return }
   if @story is some(shown) and Int(shown.urgency()) > Int(story.urgency()) { return }
+  @show(story)
+}
+
+fn Ticker.show(edit self, story: Story) {
   @story = story
   @age = 0
 }
@@ -77,7 +54,8 @@ pub fn Ticker.offer(edit self, take story: Story) {
 pub fn Ticker.tick(edit self, before: Journey, after: Journey) {
   claim @puts_owed_first()
 
-  // A red cap is owed its warning from when it turns red until that has had its 15th tick.
+  // A red cap is owed its warning from when it turns red until that has had its 15th tick. The
+  // numbers here and below are the rule's, so that a change to the code's can't change both.
   claim every graduate: Graduate {
     is_told = old @story == :nearly_spent(graduate) and old @age + 1 >= 15
     is_due = not is_fading_in_flight(graduate, before) or (old @owed).has(graduate) and not is_told
@@ -99,20 +77,69 @@ pub fn Ticker.tick(edit self, before: Journey, after: Journey) {
   // A farewell doesn't wait for any warning.
   claim if after.flock.settled.size > before.flock.settled.size { @shows_farewell() }
 
-  if @age < reading_ticks { @age += 1 }
-  told = if @age >= owed_ticks and @story is some(:nearly_spent(warned)) { warned } else { none }
-  @owed.retain(graduate => graduate != told and is_fading_in_flight(graduate, after))
-  if @age >= reading_ticks { @story = none }
+  // Time passes first, so that a story that has had its time can't keep a new one off the line.
+  @grow_older()
+  @pay_off(after)
+  @clear_if_read()
+
+  // News comes before owed warnings, which wait for a farewell and replace anything else.
   if news.between(before, after) is some(story) { @offer(story) }
 
-  // This is asked first, so that a cap that turns red again can't count its last warning's time.
+  // This is asked before enrolling, so that a cap that turns red again can't count its last
+  // warning's time.
   is_held = @is_held()
-  @owed += Graduate.all.filter(
-    each => is_fading_in_flight(each, after) and not is_fading_in_flight(each, before)
-  )
-  if is_held { return }
+  @enroll(before, after)
+  if not is_held { @warn_of_weakest(after) }
+}
 
-  next = weakest(@owed, after.flock.flying) else return
-  @story = :nearly_spent(next)
-  @age = 0
+fn Ticker.grow_older(edit self) {
+  if @age < reading_ticks { @age += 1 }
+}
+
+// A cap is owed nothing once its warning has had its time, or is no longer true. This goes by the
+// story on the line, so that mustn't have been cleared yet.
+fn Ticker.pay_off(edit self, journey: Journey) {
+  told = if @age >= owed_ticks { @story } else { none }
+  @owed.retain(each => told != :nearly_spent(each) and is_fading_in_flight(each, journey))
+}
+
+fn Ticker.clear_if_read(edit self) {
+  if @age >= reading_ticks { @story = none }
+}
+
+// Each cap that has just turned red is owed a warning.
+fn Ticker.enroll(edit self, before: Journey, after: Journey) {
+  @owed += Graduate.all.filter(each => {
+    is_fading_in_flight(each, after) and not is_fading_in_flight(each, before)
+  })
+}
+
+fn Ticker.warn_of_weakest(edit self, journey: Journey) {
+  if weakest(@owed, journey.flock.flying) is some(graduate) { @show(:nearly_spent(graduate)) }
+}
+
+fn is_fading_in_flight(graduate: Graduate, journey: Journey) -> Bool {
+  claim result
+    == (journey.distance < 1440 and any flier in journey.flock.flying {
+      flier.graduate == graduate and flier.strength <= 7500
+    })
+
+  if not journey.is_flying() { return false }
+  journey.flock.flying.any(flier => flier.graduate == graduate and flier.condition() == :fading)
+}
+
+spec fn is_weakest(graduate: Graduate, among: [Graduate], flying: [Cap]) -> Bool {
+  among.has(graduate) and any flier in flying {
+    flier.graduate == graduate and every other in flying {
+      if among.has(other.graduate) { flier.strength <= other.strength }
+    }
+  }
+}
+
+// Of equals, it's the one whose place comes first.
+fn weakest(among: [Graduate], flying: [Cap]) -> Graduate? {
+  claim (result is none) == every flier in flying { not among.has(flier.graduate) }
+  claim if result is some(graduate) { is_weakest(graduate, among, flying) }
+
+  flying.filter(flier => among.has(flier.graduate)).min_by(flier => flier.strength)?.graduate
 }
