@@ -16,16 +16,7 @@ fn App.warned_of(self) -> Graduate? {
 data Player { steers: Bool, patience: u8, seed: Int }
 
 fn Player.commands(self, journey: Journey, edit rng: random.Rng) -> List<Command> {
-  var commands = List<Command>()
-  if @steers {
-    var wanted = copy journey
-    pilot.steer(edit wanted)
-    if wanted.shape.aim > journey.shape.aim { commands.push(:climb) }
-    if wanted.shape.aim < journey.shape.aim { commands.push(:dive) }
-    if wanted.shape.spread.flare < journey.shape.spread.flare { commands.push(:narrow) }
-    if wanted.shape.spread.flare > journey.shape.spread.flare { commands.push(:widen) }
-  }
-
+  var commands: List<Command> = if @steers { pilot.commands(journey, pilot.steer) } else { [] }
   if rng.below(Int(@patience) + 1) == 0 {
     call = Command.call(Graduate.all[rng.below(class_size)])
     strays = [call, :relieve_leader, :call_most_tired, :climb, :dive, :widen, :narrow]

@@ -1,4 +1,5 @@
 // A player for tests. It only does what the keys can, one thing of each kind in a tick.
+import ./app { Command }
 import ./degree { Degree }
 import ./formation { Spread }
 import ./journey { Journey }
@@ -56,4 +57,17 @@ pub fn play(number: Int, degree: Degree = :bachelor, each_tick: fn(edit Journey)
   }
 
   journey
+}
+
+// The commands that carry out a plan such as `fly_well`. The only call that any plan here makes is
+// to the most tired cap.
+pub fn commands(journey: Journey, plan: fn(edit Journey)) -> List<Command> {
+  var wanted = copy journey, needed = List<Command>()
+  plan(edit wanted)
+  if wanted.shape.aim > journey.shape.aim { needed.push(:climb) }
+  if wanted.shape.aim < journey.shape.aim { needed.push(:dive) }
+  if wanted.shape.spread.flare < journey.shape.spread.flare { needed.push(:narrow) }
+  if wanted.shape.spread.flare > journey.shape.spread.flare { needed.push(:widen) }
+  if wanted.flock != journey.flock { needed.push(:call_most_tired) }
+  needed
 }

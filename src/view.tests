@@ -1,5 +1,6 @@
 // A Session runs the view with no terminal.
 import extra/tui { Color, Frame }
+import ./app { Command }
 import ./cap { Cap }
 import ./cells { Cell }
 import ./news { Urgency }
@@ -117,25 +118,26 @@ test "Enter calls the weakest cap ahead of the last row, however many are flying
   expect sizes.size >= 8 and places.size >= 8
 }
 
-// Presses the keys for what the test pilot would do now.
-fn Game.follow_pilot(edit self) {
-  now = @app.journey
-  var wanted = copy now
-  pilot.fly_well(edit wanted)
-  if wanted.shape.aim != now.shape.aim {
-    @press(if wanted.shape.aim > now.shape.aim { up } else { down })
+fn key_for(command: Command) -> Text {
+  match command {
+    :climb => up
+    :dive => down
+    :widen => right
+    :narrow => left
+    :relieve_leader => " "
+    :call_most_tired => "\r"
+    :call(graduate) => "{graduate.initial}"
   }
-
-  if wanted.shape.spread.flare < now.shape.spread.flare { @press(left) }
-  if wanted.shape.spread.flare > now.shape.spread.flare { @press(right) }
-  if wanted.flock != now.flock { @press("\r") }
-  expect @app.journey == wanted
 }
 
 test "the keys can do all that the test pilot does, and do nothing once the flock has arrived" {
   var game = Game.new(1)
   while game.app.journey.is_flying() {
-    game.follow_pilot()
+    var wanted = copy game.app.journey
+    pilot.fly_well(edit wanted)
+    for command in pilot.commands(game.app.journey, pilot.fly_well) { game.press(key_for(command)) }
+    expect game.app.journey == wanted
+
     game.app.tick()
   }
 
@@ -417,14 +419,7 @@ test "the track marks each windy leg, from before the toss to the end" {
 
 // Flies for a tick as the pilot that reads the winds would, with no screen.
 fn Game.fly_on(edit self) {
-  now = @app.journey
-  var wanted = copy now
-  pilot.read_winds(edit wanted)
-  if wanted.shape.aim > now.shape.aim { @app.obey(:climb) }
-  if wanted.shape.aim < now.shape.aim { @app.obey(:dive) }
-  if wanted.shape.spread.flare < now.shape.spread.flare { @app.obey(:narrow) }
-  if wanted.shape.spread.flare > now.shape.spread.flare { @app.obey(:widen) }
-  if wanted.flock != now.flock { @app.obey(:call_most_tired) }
+  for command in pilot.commands(@app.journey, pilot.read_winds) { @app.obey(command) }
   @app.tick()
 }
 
