@@ -29,3 +29,5 @@ pub fn in_16_colors(color: Color) -> Color {
   _ = pane.push(tui.format_runs([Run { text: "x", style: Style { color } }], :ansi16))
   of(pane.frame(0))[0][0].style.color
 }
+
+pub fn text_of(row: [Cell]) -> Text { row.map(cell => "{cell.char}").join("") }

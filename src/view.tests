@@ -1,53 +1,13 @@
-// A Session runs the view with no terminal.
-import extra/tui { Color, Frame }
+import extra/tui { Color }
 import ./app { Command }
 import ./cap { Cap }
-import ./cells { Cell }
+import ./cells { Cell, text_of }
+import ./game { Game, down, fly_clumsily, grass_row, left, line_row, right, spot_of, up }
 import ./news { Urgency }
 import ./pilot
 import ./route
 import ./sky
 import ./wind { Wind }
-
-const up = "\x1b[A"
-const down = "\x1b[B"
-const right = "\x1b[C"
-const left = "\x1b[D"
-
-type Game { app: App, session: ui.Session, frame: Frame = Frame.new((0, 0)), screen: Text = "" }
-
-fn Game.before_toss(route_number: Int, degree: Degree = :bachelor) -> Game {
-  var game = Game { app: App.new(route_number, degree), session: ui.Session.new((80, 24)) }
-  game.press("")
-  game
-}
-
-fn Game.new(route_number: Int, degree: Degree = :bachelor) -> Game {
-  var game = Game.before_toss(route_number, degree)
-  game.press(" ")
-  game
-}
-
-fn Game.press(edit self, keys: Str) {
-  @session.send_keys(keys)
-  @frame = @session.render((edit provider) => with ui.View = edit provider { show(edit @app) })
-  @screen = @frame.text()
-}
-
-fn Game.wait(edit self, ticks: Int) {
-  for _ in 0..ticks {
-    @session.advance(tick)
-    @press("")
-  }
-}
-
-fn Game.order(self) -> Text {
-  @app.journey.flock.flying.map(cap => "{cap.graduate.initial}").join("")
-}
-
-fn Game.row_of(self, initial: Str) -> Int? {
-  @screen.lines().find_where(line => line.contains("▀{initial}▀"))
-}
 
 test "the whole class is on the screen" {
   game = Game.new(1)
@@ -161,31 +121,12 @@ test "rough air lasts 1.6 seconds by the clock" {
   expect game.app.journey.flock.flying[0].rough_ticks == 0
 }
 
-// The column and row of the screen where a cap's crown belongs. This doesn't use the game's own
-// arithmetic, which decides both what's drawn and what hurts.
-fn spot_of(flier: Cap) -> (Int, Int) {
-  (25 - (flier.position.setback + 50) / 100, 16 - (flier.position.altitude + 50) / 100)
-}
-
 // Whether a cap that's nearer the front of the formation is passing over any of this one.
-fn Game.is_covered(self, place: Size) -> Bool {
-  flying = @app.journey.flock.flying
+fn is_covered(place: Size, flying: [Cap]) -> Bool {
   (column, row) = spot_of(flying[place])
   flying[..place]
     .map(other => spot_of(other))
     .any(other => { other.1 == row and (other.0 - column).abs() < 4 })
-}
-
-// Flies badly enough to meet every kind of trouble, and looks at the screen after each tick.
-fn fly_clumsily(degree: Degree = :bachelor, look: fn(Game)) {
-  var game = Game.new(6, degree)
-  keys = [" ", up + up, "e", left + left, "\r", down + down + down, right + right, up]
-  while game.app.journey.is_flying() {
-    look(game)
-    distance = game.app.journey.distance
-    if distance % 20 == 0 { game.press(keys[distance / 20 % keys.size]) }
-    game.wait(1)
-  }
 }
 
 // Passes on each cap that's in plain view, with the four cells where it belongs: its tassel, back,
@@ -196,7 +137,9 @@ fn watch_rough_flight(look: fn(Journey, Size, [Cell])) {
     shown = cells.of(game.frame)
     for place, flier in journey.flock.flying {
       (column, row) = spot_of(flier)
-      if not game.is_covered(place) { look(journey, place, shown[row][column - 2..column + 2]) }
+      if not is_covered(place, journey.flock.flying) {
+        look(journey, place, shown[row][column - 2..column + 2])
+      }
     }
   })
 }
@@ -224,7 +167,7 @@ test "no wind's mark hides any part of a cap" {
       (column, row) = spot_of(flier)
       sprite = shown[row][column - 2..column + 2]
       expect not sprite.any(cell => cell.char is '┊' | '«' | '↑' | '↓')
-      expect game.is_covered(place) or sprite[2].char == flier.graduate.initial
+      expect is_covered(place, journey.flock.flying) or sprite[2].char == flier.graduate.initial
       if shown[1..17].any(line => line[column].char == '┊') { crossings += 1 }
     }
   })
@@ -348,8 +291,6 @@ test "the roster shows who's tiring, who's resting and who has settled" {
   expect game.screen.contains("Ada can go no farther")
 }
 
-fn text_of(row: [Cell]) -> Text { row.map(cell => "{cell.char}").join("") }
-
 // How many eighths of a cell a bar fills.
 fn bar_length(bar: [Cell]) -> Int {
   bar.sum(cell => "·▏▎▍▌▋▊▉█".char_list().find(cell.char) else panic("{cell.char} isn't in a bar"))
@@ -417,12 +358,6 @@ test "the track marks each windy leg, from before the toss to the end" {
   }
 }
 
-// Flies for a tick as the pilot that reads the winds would, with no screen.
-fn Game.fly_on(edit self) {
-  for command in pilot.commands(@app.journey, pilot.read_winds) { @app.obey(command) }
-  @app.tick()
-}
-
 test "the top line names the wind where the leader really is, beside the width and the count" {
   var game = Game.new(7, :doctor), names = Set<Text>(), lagging = 0
   while game.app.journey.is_flying() {
@@ -455,7 +390,7 @@ test "the route, the degree and the mile are shown during the flight" {
     each((Degree.bachelor, "Bachelor's"), (Degree.master, "Master's"), (Degree.doctor, "Doctorate"))
   var game = Game.new(number, degree)
   for mile in 0..=1440 by 144 {
-    expect game.screen.lines()[19].trim().ends_with("Route {number} · {title} · mile {mile}")
+    expect game.grass().ends_with("Route {number} · {title} · mile {mile}")
     for _ in 0..144 { game.fly_on() }
     game.press("")
   }
@@ -467,7 +402,7 @@ test "the mile goes by the point of the V while a new leader is still moving up"
   game.press(" ")
   game.wait(1)
   expect game.app.journey.flock.flying[0].column(11) == 7
-  expect game.screen.lines()[19].trim().ends_with("mile 11")
+  expect game.grass().ends_with("mile 11")
 }
 
 table warning_of(wind: Wind) -> Str? {
@@ -487,7 +422,7 @@ test "a headwind from mile 120 is announced in the commentary at mile 90" {
   expect not game.screen.contains("ahead")
 
   game.wait(1)
-  expect game.screen.lines()[20].trim() == "Headwind ahead! Fly wide."
+  expect game.line() == "Headwind ahead! Fly wide."
 }
 
 test "each wind's warning is on the screen for its thirty miles, whatever else is being told" {
@@ -502,10 +437,10 @@ test "each wind's warning is on the screen for its thirty miles, whatever else i
         due = if journey.distance % 120 >= 90 { warning_of(next) } else { none }
         expect game.screen.count(" ahead") == if due is none { 0 } else { 1 }
         if due is some(text) {
-          expect game.screen.lines()[19..=20].any(line => line.starts_with(" {text}"))
+          expect game.screen.lines()[grass_row..=line_row].any(line => line.starts_with(" {text}"))
           expect game.screen.contains("Route {number} · Doctorate")
           if game.app.ticker.story is some(story) and game.app.ticker.line(journey) != text {
-            expect game.screen.lines()[20].trim() == game.app.ticker.line(journey)
+            expect game.line() == game.app.ticker.line(journey)
             rivals.add(story.urgency())
           }
         }
@@ -527,7 +462,7 @@ test "the grass and the line under it never just ask for opposite widths" {
       if game.app.journey.distance % 120 is not 90 | 105 | 119 { continue }
 
       game.press("")
-      (grass, line) = (game.screen.lines()[19], game.screen.lines()[20].trim())
+      (grass, line) = (game.grass(), game.line())
       for (asked, other) in [("wide", "tight"), ("tight", "wide")] {
         if grass.contains("Fly {asked}") and line.contains("Fly {other}") {
           expect line.contains("Fly {other} for now") and line.ends_with(".")
@@ -538,32 +473,6 @@ test "the grass and the line under it never just ask for opposite widths" {
   }
 
   expect clashes > 0
-}
-
-// Flies on to this mile without touching a key.
-fn Game.drift_to(edit self, mile: Int) {
-  for _ in @app.journey.distance..mile { @app.tick() }
-  @press("")
-  expect @app.journey.distance == mile
-}
-
-fn Game.grass(self) -> Text { @screen.lines()[19].trim() }
-
-fn Game.line(self) -> Text { @screen.lines()[20].trim() }
-
-fn Game.expect_line(edit self, first_mile: Int, last_mile: Int, text: Str) {
-  for mile in first_mile..=last_mile {
-    @drift_to(mile)
-    expect "{mile}: {@line()}" == "{mile}: {text}"
-  }
-}
-
-// This doesn't look at the advice.
-fn Game.expect_warning(edit self, first_mile: Int, last_mile: Int, name: Str) {
-  for mile in first_mile..=last_mile {
-    @drift_to(mile)
-    expect "{mile}: {@line().cut('!').0}" == "{mile}: {name} is nearly spent"
-  }
 }
 
 test "the toss has the line for the first thirty miles" {
@@ -709,7 +618,7 @@ test "the grass has the whole of any route's number if there's room, and otherwi
         gaps.add(gap)
 
         // Its plain style tells it from a statue's plaque, which can have a digit too.
-        milestone = cells.of(game.frame)[19].filter(cell => cell.style == tui.Style {})
+        milestone = cells.of(game.frame)[grass_row].filter(cell => cell.style == tui.Style {})
         expect text_of(milestone).trim() == if gap > 0 { long } else { short }
         expect game.grass().starts_with(warning)
       }
@@ -728,12 +637,12 @@ test "the roll call has the whole of any route's number" {
 
 test "a warning stands out from the chatter" {
   var game = Game.new(1)
-  expect not cells.of(game.frame)[20][1].style.bold
+  expect not cells.of(game.frame)[line_row][1].style.bold
 
   while game.app.journey.flock.flying[0].condition() != :fading { game.app.tick() }
   game.press("")
   expect game.screen.contains("Ada is nearly spent!")
-  expect cells.of(game.frame)[20][1].style == tui.Style { color: :yellow, bold: true }
+  expect cells.of(game.frame)[line_row][1].style == tui.Style { color: :yellow, bold: true }
 }
 
 test "a new leader is announced by name, for three seconds" {
@@ -746,12 +655,6 @@ test "a new leader is announced by name, for three seconds" {
 
   game.wait(1)
   expect not game.screen.contains(story)
-}
-
-// Plays with no screen up to the roll call, without touching a key.
-fn Game.drift_to_end(edit self) {
-  while not @app.journey.is_over() { @app.tick() }
-  @press("")
 }
 
 test "the roll call reads the names in turn, and says where each cap landed" {
@@ -771,9 +674,9 @@ test "the roll call reads the names in turn, and says where each cap landed" {
 }
 
 // Whether everything but the best marks is as it would be if the program had just started.
-fn Game.is_like_new(self, route_number: Int, degree: Degree) -> Bool {
+fn is_like_new(game: Game, route_number: Int, degree: Degree) -> Bool {
   fresh = App.new(route_number, degree)
-  (@app.route_number, @app.journey, @app.ticker, @app.phase, @app.names_read())
+  (game.app.route_number, game.app.journey, game.app.ticker, game.app.phase, game.app.names_read())
     == (route_number, fresh.journey, fresh.ticker, fresh.phase, fresh.names_read())
 }
 
@@ -782,28 +685,28 @@ test "after the roll call, R flies the same route again and N a new one, at the 
   var game = Game.new(-5, degree)
   game.drift_to_end()
   game.press("r")
-  expect game.is_like_new(-5, degree)
+  expect is_like_new(game, -5, degree)
 
   game.press(" ")
   game.drift_to_end()
   Random.below.answer_next(4000)
   game.press("n")
-  expect game.is_like_new(4001, degree)
+  expect is_like_new(game, 4001, degree)
 }
 
 // Tosses the caps, flies them well or leaves them alone, and returns the roll call's last line.
-fn Game.last_line(edit self, flies_well: Bool) -> Text {
-  @press(" ")
-  while not @app.journey.is_over() {
-    if flies_well { @fly_on() } else { @app.tick() }
+fn last_line(edit game: Game, flies_well: Bool) -> Text {
+  game.press(" ")
+  while not game.app.journey.is_over() {
+    if flies_well { game.fly_on() } else { game.app.tick() }
   }
 
-  @press("")
-  expect not @screen.contains("Mark")
+  game.press("")
+  expect not game.screen.contains("Mark")
 
-  @wait(44)
-  expect not @screen.contains("…")
-  rows = @screen.lines()[..22].map(line => line.replace("│", ""))
+  game.wait(44)
+  expect not game.screen.contains("…")
+  rows = game.screen.lines()[..22].map(line => line.replace("│", ""))
   last = rows.last_where(row => not row.is_blank()) else panic("the roll call is blank")
   last.trim()
 }
@@ -814,25 +717,25 @@ fn marked(mark: Int, best: Int) -> Text {
 
 test "the roll call names the degree, and ends with the mark and the best for route and degree" {
   var game = Game.before_toss(7, :master)
-  first = game.last_line(flies_well: true)
+  first = last_line(edit game, flies_well: true)
   mark = game.app.journey.mark()
   expect mark > 50 and first == marked(mark, mark)
   expect game.screen.contains("Roll call for route 7 (Master's)")
 
   game.press("r")
-  expect game.last_line(flies_well: false) == marked(0, mark)
+  expect last_line(edit game, flies_well: false) == marked(0, mark)
 
   game.press("r3")
-  expect game.last_line(flies_well: false) == marked(0, 0)
+  expect last_line(edit game, flies_well: false) == marked(0, 0)
   expect game.screen.contains("Roll call for route 7 (Doctorate)")
 
   Random.below.answer_next(4000)
   game.press("n2")
-  expect game.last_line(flies_well: false) == marked(0, 0)
+  expect last_line(edit game, flies_well: false) == marked(0, 0)
 
   Random.below.answer_next(6)
   game.press("n")
-  expect game.last_line(flies_well: false) == marked(0, mark)
+  expect last_line(edit game, flies_well: false) == marked(0, mark)
 }
 
 test "the roll call ends with the count, the verdict and the mark" {
@@ -849,14 +752,14 @@ test "the roll call ends with the count, the verdict and the mark" {
 
 test "a better mark replaces the best, even if its roll call is skipped" {
   var game = Game.before_toss(1)
-  expect game.last_line(flies_well: false) == marked(0, 0)
+  expect last_line(edit game, flies_well: false) == marked(0, 0)
 
   game.press("r ")
   while not game.app.journey.is_over() { game.fly_on() }
   mark = game.app.journey.mark()
   game.press("")
   game.press("r")
-  expect mark > 50 and game.last_line(flies_well: false) == marked(0, mark)
+  expect mark > 50 and last_line(edit game, flies_well: false) == marked(0, mark)
 }
 
 test "nothing moves until the toss, and the Space that starts it doesn't change the leader" {
