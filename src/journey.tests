@@ -4,7 +4,38 @@ import ./sky { Position }
 import ./ticker { Ticker, empty_ticker }
 import ./wind { Wind }
 
+// Eleven caps in their starting places, in open sky. The chosen caps have these strengths, and any
+// that has none has settled. Other modules' tests use this too, since they can't build a Journey.
+pub fn level_flight(
+  degree: Degree,
+  chosen: [(Graduate, Strength)],
+  others: Strength = 20_000,
+  winds: [Wind] = [],
+) -> Journey {
+  var strengths = List.filled(class_size, others)
+  for (graduate, strength) in chosen { strengths[Int(graduate)] = strength }
+
+  start = Journey.new(1, degree)
+  var flock = Flock.new(start.shape, strengths)
+  flock.settle_exhausted(0, degree)
+  Journey { ..start, route: Route { passages: [], winds }, flock }
+}
+
+pub fn at_mile(journey: Journey, mile: Distance) -> Journey {
+  Journey { ..journey, distance: mile }
+}
+
 fn Journey.arrivals(self) -> Int { @roll_call().count(((_, landing)) => landing == :cape_gown) }
+
+fn Journey.place_of(self, graduate: Graduate) -> Size {
+  @flock.place_of(graduate) else panic("that cap has settled")
+}
+
+fn Journey.cap_of(self, graduate: Graduate) -> cap.Cap { @flock.flying[@place_of(graduate)] }
+
+fn Journey.fly_for(edit self, ticks: Int) {
+  for _ in 0..ticks { @tick() }
+}
 
 test "any route can be flown to its end without touching a steeple or a squall" (number: Int) {
   journey = pilot.play(number, (edit flown) => {
@@ -266,38 +297,13 @@ test "at Doctorate, reading the winds brings home more than eight" {
   expect arrivals_in_40_doctorates((edit flown) => pilot.read_winds(edit flown)) > 8 * 40
 }
 
-// A journey that has ended with this many caps at Cape Gown, each with this strength.
-fn ended_with(arrivals: Size, strength: Strength) -> Journey {
-  start = Journey.new(1)
-  strengths: List<Strength> =
-    List.filled_by(class_size, place => if place < arrivals { strength } else { 0 })
-  var flock = Flock.new(start.shape, strengths)
-  flock.settle_exhausted(route.length)
-  Journey { ..start, flock, distance: route.length, landing_ticks: landing_time }
-}
-
 test "the mark is five for each arrival, and up to 45 for their strength, rounded down" {
-  expect ended_with(9, 15_000).mark() == 63
-  expect ended_with(11, 30_000).mark() == 100 and ended_with(11, 29_999).mark() == 99
-  expect ended_with(1, 1).mark() == 5 and ended_with(0, 1).mark() == 0
-}
-
-// Eleven caps in their starting places, in still and open sky. The first few have these strengths,
-// and the rest have 20,000.
-fn level_flight(degree: Degree, first: [Strength]) -> Journey {
-  start = Journey.new(1, degree)
-  strengths: List<Strength> = List.filled_by(class_size, place => first.get(place) else 20_000)
-  Journey { ..start, route: Route { passages: [] }, flock: Flock.new(start.shape, strengths) }
-}
-
-fn Journey.place_of(self, graduate: Graduate) -> Size {
-  @flock.place_of(graduate) else panic("that cap has settled")
-}
-
-fn Journey.cap_of(self, graduate: Graduate) -> cap.Cap { @flock.flying[@place_of(graduate)] }
-
-fn Journey.fly_for(edit self, ticks: Int) {
-  for _ in 0..ticks { @tick() }
+  (arrivals, strength, mark) =
+    each((9, 15_000, 63), (11, 30_000, 100), (11, 29_999, 99), (1, 1, 5), (0, 1, 0))
+  lost = Graduate.all[arrivals..].map(graduate => (graduate, Strength(0)))
+  var journey = at_mile(level_flight(:bachelor, lost, others: strength), route.length)
+  journey.fly_for(landing_time)
+  expect journey.mark() == mark
 }
 
 // The initial and the ticks left of each cap that's in rough air, from the front.
@@ -307,7 +313,7 @@ fn Journey.rough_air(self) -> Text {
 }
 
 test "a red leader who's called back is spared the rough air, above Bachelor's" {
-  var journey = level_flight(each(Degree.master, Degree.doctor), [7500])
+  var journey = level_flight(each(Degree.master, Degree.doctor), [(:ada, 7500)])
   journey.call_back(0)
   expect journey.place_of(:bo) == 0 and journey.rough_air() == "B16 D16 F16 H16 J16"
 
@@ -320,7 +326,7 @@ test "a red leader who's called back is spared the rough air, above Bachelor's" 
 
 test "a cap that turns red after the change isn't spared, and nobody is at Bachelor's" {
   (degree, strength, left) = each((Degree.master, 7501, 6659), (Degree.bachelor, 7500, 6658))
-  var journey = level_flight(degree, [strength])
+  var journey = level_flight(degree, [(:ada, strength)])
   journey.call_back(0)
   expect journey.rough_air() == "B16 D16 F16 H16 J16 A16"
 
@@ -332,12 +338,12 @@ test "a cap that turns red after the change isn't spared, and nobody is at Bache
 }
 
 test "a rescue that finishes a cap at Bachelor's saves it at Doctorate" {
-  var plain = level_flight(:bachelor, [20_000, 20_000, 20_000, 300])
+  var plain = level_flight(:bachelor, [(:dev, 300)])
   plain.call_back(3)
   plain.fly_for(6)
   expect plain.flock.settled.map(each => (each.cap.graduate, each.statue)) == [(:dev, :founder)]
 
-  var journey = level_flight(:doctor, [20_000, 20_000, 20_000, 300])
+  var journey = level_flight(:doctor, [(:dev, 300)])
   journey.call_back(3)
   expect journey.rough_air() == "F16 H16 J16"
 
@@ -346,8 +352,7 @@ test "a rescue that finishes a cap at Bachelor's saves it at Doctorate" {
 }
 
 test "a rescue that only moves red caps can finish the strongest of them" {
-  strengths: List<Strength> = [20_000, 20_000, 20_000, 300, 20_000, 299, 20_000, 299, 20_000, 299]
-  var journey = level_flight(:doctor, strengths)
+  var journey = level_flight(:doctor, [(:dev, 300), (:finn, 299), (:hana, 299), (:jo, 299)])
   journey.call_back(3)
   expect journey.rough_air() == "D16"
 
@@ -362,13 +367,13 @@ test "a cap in a flock of three can rest for a moment, while the flock closes up
 }
 
 test "a red cap takes the lead without rough air" {
-  var journey = level_flight(:master, [20_000, 7000, 6000])
+  var journey = level_flight(:master, [(:bo, 7000), (:cleo, 6000)])
   journey.call_back(0)
   expect journey.place_of(:bo) == 0 and journey.rough_air() == "D16 F16 H16 J16 A16"
 }
 
 test "a red cap is spared when a classmate's settling moves it up" {
-  var journey = level_flight(:doctor, [100, 20_000, 20_000, 5000])
+  var journey = level_flight(:doctor, [(:ada, 100), (:dev, 5000)])
   journey.tick()
   expect journey.flock.settled.map(each => each.cap.graduate) == [:ada]
   expect journey.place_of(:bo) == 0 and journey.place_of(:dev) == 1
@@ -377,7 +382,7 @@ test "a red cap is spared when a classmate's settling moves it up" {
 
 test "when a classmate settles, it's a cap's strength after that tick that decides" {
   (strength, rough_ticks) = each((7520, 0), (7521, 16))
-  var journey = level_flight(:master, [100, strength, 7000])
+  var journey = level_flight(:master, [(:ada, 100), (:bo, strength), (:cleo, 7000)])
   journey.tick()
   expect journey.place_of(:bo) == 0 and journey.cap_of(:bo).rough_ticks == rough_ticks
 }
@@ -389,20 +394,18 @@ fn told(before: Journey, after: Journey) -> Text {
   ticker.line(after)
 }
 
-// These tests of the commentary are here because only this file can put a journey at any mile.
 test "Kofi fades in a headwind, twenty miles before the point of the V leaves it" {
   (next, advice) = each(
     (Wind.downdraft, "Fly wide for now, and press K to call them back."),
     (Wind.still, "Fly wide, and press K to call them back."),
   )
 
-  var journey = level_flight_with(10, 7501)
-  journey.route.winds = [:still, :headwind, next]
-  while journey.place_of(:kofi) != 2 { journey.call_back(2) }
+  var journey = level_flight(:doctor, [(:kofi, 7501)], winds: [:still, :headwind, next])
+  while journey.flock.place_of(:kofi) != 2 { journey.call_back(2) }
 
   var before = copy journey
-  while journey.cap_of(:kofi).condition() != :fading {
-    journey.distance = 219
+  while journey.flock.flying[2].condition() != :fading {
+    journey = at_mile(journey, 219)
     before = journey
     journey.tick()
   }
@@ -410,21 +413,12 @@ test "Kofi fades in a headwind, twenty miles before the point of the V leaves it
   expect told(before, journey) == "Kofi is nearly spent! {advice}"
 }
 
-fn level_flight_with(place: Size, strength: Strength) -> Journey {
-  level_flight(:doctor, List.filled_by(place + 1, at => if at == place {
-    strength
-  } else {
-    20_000
-  }))
-}
-
-// The advice for the cap in this place, if it turns red when the point of the V is at this mile.
-fn advice_at(mile: Distance, place: Size, winds: [Wind]) -> Text {
-  route = Route { passages: [], winds }
-  before = Journey { ..level_flight_with(place, 7501), route, distance: mile - 1 }
-  after = Journey { ..level_flight_with(place, 7500), route, distance: mile }
-  line = told(before, after)
-  line.cut_text(" is nearly spent! ").1 else panic("{line} isn't advice")
+// The advice for this cap, if it turns red in its starting place with the point of the V at `mile`.
+fn advice_at(mile: Int, graduate: Graduate, winds: [Wind]) -> Text {
+  before = at_mile(level_flight(:doctor, [(graduate, 7501)], winds: winds), mile - 1)
+  after = at_mile(level_flight(:doctor, [(graduate, 7500)], winds: winds), mile)
+  text = told(before, after)
+  text.cut_text(" is nearly spent! ").1 else panic("{text} isn't advice")
 }
 
 test "advice that names only the other width is for now, from a wind's warning until it's met" {
@@ -443,7 +437,7 @@ test "advice that names only the other width is for now, from a wind's warning u
     (100, Wind.still, Wind.updraft, "Press"),
   )
 
-  expect advice_at(mile, 7, [now, next]) == "{opening} H to call them back."
+  expect advice_at(mile, :hana, [now, next]) == "{opening} H to call them back."
 }
 
 // The last row is twenty miles behind the point, so it's warned before its own wind is near.
@@ -456,7 +450,7 @@ test "a cap at the back is told that the other width is for now, and it still fi
     (100, Wind.still, Wind.headwind, "Fly wide and level, in mid-sky, to let them rest."),
   )
 
-  expect advice_at(mile, 10, [now, next]) == text
+  expect advice_at(mile, :kofi, [now, next]) == text
   expect "Kofi is nearly spent! {text}".size < 80
 }
 
@@ -464,7 +458,8 @@ test "a cap at the back is told that the other width is for now, and it still fi
 fn lines_while(spells: [(Int, List<Strength>)]) -> List<Text> {
   var ticker = empty_ticker(), before = level_flight(:bachelor, []), lines = List<Text>()
   for (ticks, strengths) in spells {
-    after = level_flight(:bachelor, strengths)
+    front = List.filled_by(strengths.size, place => (Graduate.all[place], strengths[place]))
+    after = level_flight(:bachelor, front)
     for _ in 0..ticks {
       ticker.tick(before, after)
       lines.push(ticker.line(after))
