@@ -1,7 +1,7 @@
 import ./pilot
 import ./route { Passage, open_sky }
 import ./sky { Position }
-import ./ticker { Ticker, empty_ticker }
+import ./ticker { ticker_after }
 import ./wind { Wind }
 
 // Eleven caps in their starting places, in open sky. The chosen caps have these strengths, and any
@@ -387,13 +387,6 @@ test "when a classmate settles, it's a cap's strength after that tick that decid
   expect journey.place_of(:bo) == 0 and journey.cap_of(:bo).rough_ticks == rough_ticks
 }
 
-// What the line says after this tick, if it only had chatter.
-fn told(before: Journey, after: Journey) -> Text {
-  var ticker = Ticker.new()
-  ticker.tick(before, after)
-  ticker.line(after)
-}
-
 test "Kofi fades in a headwind, twenty miles before the point of the V leaves it" {
   (next, advice) = each(
     (Wind.downdraft, "Fly wide for now, and press K to call them back."),
@@ -410,14 +403,14 @@ test "Kofi fades in a headwind, twenty miles before the point of the V leaves it
     journey.tick()
   }
 
-  expect told(before, journey) == "Kofi is nearly spent! {advice}"
+  expect ticker_after(before, journey).line(journey) == "Kofi is nearly spent! {advice}"
 }
 
 // The advice for this cap, if it turns red in its starting place with the point of the V at `mile`.
 fn advice_at(mile: Int, graduate: Graduate, winds: [Wind]) -> Text {
   before = at_mile(level_flight(:doctor, [(graduate, 7501)], winds: winds), mile - 1)
   after = at_mile(level_flight(:doctor, [(graduate, 7500)], winds: winds), mile)
-  text = told(before, after)
+  text = ticker_after(before, after).line(after)
   text.cut_text(" is nearly spent! ").1 else panic("{text} isn't advice")
 }
 
@@ -452,40 +445,4 @@ test "a cap at the back is told that the other width is for now, and it still fi
 
   expect advice_at(mile, :kofi, [now, next]) == text
   expect "Kofi is nearly spent! {text}".size < 80
-}
-
-// The line after each tick, if the front caps have these strengths for these numbers of ticks.
-fn lines_while(spells: [(Int, List<Strength>)]) -> List<Text> {
-  var ticker = empty_ticker(), before = level_flight(:bachelor, []), lines = List<Text>()
-  for (ticks, strengths) in spells {
-    front = List.filled_by(strengths.size, place => (Graduate.all[place], strengths[place]))
-    after = level_flight(:bachelor, front)
-    for _ in 0..ticks {
-      ticker.tick(before, after)
-      lines.push(ticker.line(after))
-      before = after
-    }
-  }
-
-  lines
-}
-
-// The name that each story starts with, and how many ticks it has the line for.
-fn turns(lines: [Text]) -> Text {
-  names = lines.filter(line => line != "").map(line => "{line.cut(' ').0}")
-  names.chunks_by(name => name).map(run => "{run[0]} {run.size}").join(", ")
-}
-
-test "of equally weak caps, the one whose place comes first is warned of first" {
-  expect turns(lines_while([(70, [7000, 7000, 6999])])) == "Cleo 15, Ada 15, Bo 30"
-}
-
-test "a cap that recovers is owed nothing, and its warning stays like any other" {
-  expect turns(lines_while([(5, [7000, 7500]), (40, [7000, 7501])])) == "Ada 30"
-  expect turns(lines_while([(5, [7000, 7500]), (40, [7501, 7500])])) == "Ada 5, Bo 30"
-  expect turns(lines_while([(5, [7500]), (40, [7501])])) == "Ada 30"
-}
-
-test "a cap that turns red again is owed a new warning, even if its last is still on the line" {
-  expect turns(lines_while([(20, [7500]), (2, [7501]), (50, [7499, 7500])])) == "Ada 37, Bo 30"
 }

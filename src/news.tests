@@ -1,21 +1,14 @@
 import ./formation { Formation, Spread }
 import ./pilot
 import ./route { Route }
-import ./ticker { Ticker, empty_ticker }
+import ./ticker { empty_ticker, ticker_after }
 import ./wording
-
-// An empty line, after it has followed this tick.
-fn told(before: Journey, after: Journey) -> Ticker {
-  var ticker = empty_ticker()
-  ticker.tick(before, after)
-  ticker
-}
 
 fn stories(each_tick: fn(edit Journey)) -> List<Text> {
   var texts = List<Text>(), before = Journey.new(1)
   _ = pilot.play(1, (edit journey) => {
     each_tick(edit journey)
-    text = told(before, journey).line(journey)
+    text = ticker_after(before, journey).line(journey)
     if text != "" { texts.push(text) }
     before = journey
   })
@@ -69,7 +62,7 @@ test "every tick in which any cap gets into trouble is reported, and no other is
     before = journey
     journey.tick()
     openings = due(before, journey)
-    ticker = told(before, journey)
+    ticker = ticker_after(before, journey)
     if ticker.story is some(story) and story.urgency() != :chatter {
       expect openings.any(opening => ticker.line(journey).starts_with(opening))
     } else {
@@ -87,7 +80,7 @@ test "a cap with only one other left isn't promised a rest" {
   }
 
   expect journey.flock.flying.size == 2
-  expect told(before, journey).line(journey)
+  expect ticker_after(before, journey).line(journey)
     == "Kofi is nearly spent! Too few are left to give them a rest."
 }
 
@@ -101,7 +94,7 @@ test "a cap that fades as it arrives isn't to be called back, and the arrival is
 
   expect before.flock.flying.any(flier => flier.graduate == :ines and flier.condition() != :fading)
   expect journey.flock.flying.any(flier => flier.graduate == :ines and flier.condition() == :fading)
-  expect told(before, journey).line(journey) == "Cape Gown! Tassels to the left, everyone."
+  expect ticker_after(before, journey).line(journey) == "Cape Gown! Tassels to the left, everyone."
 }
 
 fn can_be_called_back(graduate: Graduate, journey: Journey) -> Bool {
@@ -134,7 +127,7 @@ test "advice works if it's followed, and a fading cap gets some whenever any wou
 
       before = copy journey
       journey.tick()
-      text = told(before, journey).line(journey)
+      text = ticker_after(before, journey).line(journey)
       if text == "" { continue }
 
       about =
@@ -158,7 +151,7 @@ test "each windy leg is announced once, thirty miles ahead, even as the lead cha
     pilot.read_winds(edit journey)
     if journey.distance % 120 == 91 { journey.call_back(0) }
     journey.tick()
-    ticker = told(before, journey)
+    ticker = ticker_after(before, journey)
     if ticker.line(journey).contains("wind ahead") {
       expect ticker.story?.urgency() == :warning
       miles.push(journey.distance)

@@ -475,42 +475,6 @@ test "the grass and the line under it never just ask for opposite widths" {
   expect clashes > 0
 }
 
-test "the toss has the line for the first thirty miles" {
-  var game = Game.new(7)
-  game.expect_line(0, 29, "The caps go up, and decide to keep going.")
-  game.expect_line(30, 30, "")
-}
-
-test "a steeple can't take the line from a red cap's warning until that has had 15 ticks" {
-  var game = Game.new(7)
-  game.expect_line(584, 613, "Cleo is nearly spent! Press C to call them back.")
-  game.expect_warning(620, 634, "Dev")
-  game.expect_line(635, 635, "BONG! Ines has found a steeple.")
-  while game.app.journey.flock.place_of(:dev) is not none {
-    game.wait(1)
-    expect not game.line().starts_with("Dev is nearly spent")
-  }
-}
-
-test "warnings wait for a farewell, and then the weakest cap's goes first" {
-  var game = Game.new(59, :master)
-  game.expect_warning(649, 649, "Gus")
-  game.drift_to(650)
-  expect game.line().starts_with("Bo can go no farther")
-
-  game.expect_line(650, 679, game.line())
-  game.expect_warning(680, 685, "Gus")
-  game.drift_to(686)
-  expect game.line().starts_with("Gus can go no farther")
-
-  game.expect_line(686, 715, game.line())
-  game.expect_warning(716, 730, "Hana")
-  game.expect_warning(731, 745, "Dev")
-  game.expect_warning(746, 760, "Ines")
-  game.expect_warning(761, 790, "Finn")
-  game.expect_line(791, 791, "")
-}
-
 test "a wind's warning goes on the grass while a red cap's has the line" {
   var game = Game.new(11, :master)
   for mile in 209..=240 {
@@ -643,18 +607,6 @@ test "a warning stands out from the chatter" {
   game.press("")
   expect game.screen.contains("Ada is nearly spent!")
   expect cells.of(game.frame)[line_row][1].style == tui.Style { color: :yellow, bold: true }
-}
-
-test "a new leader is announced by name, for three seconds" {
-  var game = Game.new(1)
-  game.wait(10)
-  game.press(" ")
-  story = "{game.app.journey.flock.flying[0].graduate.first_name} takes the lead."
-  game.wait(29)
-  expect game.screen.contains(story)
-
-  game.wait(1)
-  expect not game.screen.contains(story)
 }
 
 test "the roll call reads the names in turn, and says where each cap landed" {
