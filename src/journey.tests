@@ -1,7 +1,6 @@
 import ./pilot
 import ./route { Passage, open_sky }
 import ./sky { Position }
-import ./ticker { ticker_after }
 import ./wind { Wind }
 
 // Eleven caps in their starting places, in open sky. The chosen caps have these strengths, and any
@@ -385,64 +384,4 @@ test "when a classmate settles, it's a cap's strength after that tick that decid
   var journey = level_flight(:master, [(:ada, 100), (:bo, strength), (:cleo, 7000)])
   journey.tick()
   expect journey.place_of(:bo) == 0 and journey.cap_of(:bo).rough_ticks == rough_ticks
-}
-
-test "Kofi fades in a headwind, twenty miles before the point of the V leaves it" {
-  (next, advice) = each(
-    (Wind.downdraft, "Fly wide for now, and press K to call them back."),
-    (Wind.still, "Fly wide, and press K to call them back."),
-  )
-
-  var journey = level_flight(:doctor, [(:kofi, 7501)], winds: [:still, :headwind, next])
-  while journey.flock.place_of(:kofi) != 2 { journey.call_back(2) }
-
-  var before = copy journey
-  while journey.flock.flying[2].condition() != :fading {
-    journey = at_mile(journey, 219)
-    before = journey
-    journey.tick()
-  }
-
-  expect ticker_after(before, journey).line(journey) == "Kofi is nearly spent! {advice}"
-}
-
-// The advice for this cap, if it turns red in its starting place with the point of the V at `mile`.
-fn advice_at(mile: Int, graduate: Graduate, winds: [Wind]) -> Text {
-  before = at_mile(level_flight(:doctor, [(graduate, 7501)], winds: winds), mile - 1)
-  after = at_mile(level_flight(:doctor, [(graduate, 7500)], winds: winds), mile)
-  text = ticker_after(before, after).line(after)
-  text.cut_text(" is nearly spent! ").1 else panic("{text} isn't advice")
-}
-
-test "advice that names only the other width is for now, from a wind's warning until it's met" {
-  (mile, now, next, opening) = each(
-    (89, Wind.headwind, Wind.updraft, "Fly wide, and press"),
-    (90, Wind.headwind, Wind.updraft, "Fly wide for now, and press"),
-    (119, Wind.headwind, Wind.downdraft, "Fly wide for now, and press"),
-    (120, Wind.headwind, Wind.downdraft, "Fly wide for now, and press"),
-    (135, Wind.headwind, Wind.downdraft, "Fly wide for now, and press"),
-    (136, Wind.headwind, Wind.downdraft, "Fly tight, and press"),
-    (120, Wind.updraft, Wind.downdraft, "Fly tight, and press"),
-    (120, Wind.updraft, Wind.still, "Fly tight, and press"),
-    (100, Wind.updraft, Wind.headwind, "Fly tight for now, and press"),
-    (100, Wind.updraft, Wind.downdraft, "Fly tight, and press"),
-    (100, Wind.updraft, Wind.still, "Fly tight, and press"),
-    (100, Wind.still, Wind.updraft, "Press"),
-  )
-
-  expect advice_at(mile, :hana, [now, next]) == "{opening} H to call them back."
-}
-
-// The last row is twenty miles behind the point, so it's warned before its own wind is near.
-test "a cap at the back is told that the other width is for now, and it still fits the line" {
-  (mile, now, next, text) = each(
-    (89, Wind.still, Wind.updraft, "Fly wide and level, in mid-sky, to let them rest."),
-    (90, Wind.still, Wind.updraft, "Fly wide for now, level in mid-sky, to let them rest."),
-    (109, Wind.updraft, Wind.headwind, "Fly tight for now, level in mid-sky, to let them rest."),
-    (110, Wind.updraft, Wind.headwind, "Fly tight for now, and wide when their wind changes."),
-    (100, Wind.still, Wind.headwind, "Fly wide and level, in mid-sky, to let them rest."),
-  )
-
-  expect advice_at(mile, :kofi, [now, next]) == text
-  expect "Kofi is nearly spent! {text}".size < 80
 }

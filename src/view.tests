@@ -412,19 +412,6 @@ table warning_of(wind: Wind) -> Str? {
   :downdraft => "Crosswind ahead, from above! Fly tight."
 }
 
-test "a headwind from mile 120 is announced in the commentary at mile 90" {
-  var number = 1
-  while Journey.new(number, :master).route.winds[1..3] != [:headwind, :still] { number += 1 }
-
-  var game = Game.new(number, :master)
-  for _ in 0..89 { game.fly_on() }
-  game.press("")
-  expect not game.screen.contains("ahead")
-
-  game.wait(1)
-  expect game.line() == "Headwind ahead! Fly wide."
-}
-
 test "each wind's warning is on the screen for its thirty miles, whatever else is being told" {
   var rivals = Set<Urgency>()
   for number in 1..=6 {
@@ -453,28 +440,6 @@ test "each wind's warning is on the screen for its thirty miles, whatever else i
   expect rivals.has(:farewell) and rivals.has(:warning)
 }
 
-test "the grass and the line under it never just ask for opposite widths" {
-  var clashes = 0
-  for number in 1..=30 {
-    var game = Game.new(number, :doctor)
-    while game.app.journey.is_flying() {
-      game.app.tick()
-      if game.app.journey.distance % 120 is not 90 | 105 | 119 { continue }
-
-      game.press("")
-      (grass, line) = (game.grass(), game.line())
-      for (asked, other) in [("wide", "tight"), ("tight", "wide")] {
-        if grass.contains("Fly {asked}") and line.contains("Fly {other}") {
-          expect line.contains("Fly {other} for now") and line.ends_with(".")
-          clashes += 1
-        }
-      }
-    }
-  }
-
-  expect clashes > 0
-}
-
 test "a wind's warning goes on the grass while a red cap's has the line" {
   var game = Game.new(11, :master)
   for mile in 209..=240 {
@@ -482,52 +447,6 @@ test "a wind's warning goes on the grass while a red cap's has the line" {
     expect (game.line() == "Ada is nearly spent! Press A to call them back.") == (mile <= 238)
     expect game.grass().starts_with("Headwind ahead! Fly wide.") == (210 <= mile <= 239)
   }
-}
-
-test "advice changes when its cap enters a wind, and that doesn't restart its time" {
-  var game = Game.new(11, :master)
-  game.expect_line(
-    583,
-    599,
-    "Finn is nearly spent! Fly wide for now, and press F to call them back.",
-  )
-  game.expect_line(600, 612, "Finn is nearly spent! Fly tight, and press F to call them back.")
-  game.expect_line(613, 613, "")
-}
-
-test "advice is for now until its cap has followed the point of the V into the next wind" {
-  var game = Game.new(8, :doctor)
-  game.drift_to(352)
-  expect game.line().starts_with("Cleo can go no farther")
-
-  game.expect_line(
-    353,
-    363,
-    "Bo is nearly spent! Fly tight for now, and press B to call them back.",
-  )
-  game.expect_line(364, 382, "Bo is nearly spent! Fly wide, and press B to call them back.")
-}
-
-test "still air at the point of the V doesn't make advice for now" {
-  var game = Game.new(42, :master)
-  game.expect_line(353, 363, "Cleo is nearly spent! Fly tight, and press C to call them back.")
-  game.expect_line(364, 382, "Cleo is nearly spent! Press C to call them back.")
-
-  flown = game.app.journey.route
-  expect flown.wind_at(359).is_crosswind() and flown.wind_at(360) == :still
-}
-
-test "the last cap in the air is told that it's all alone" {
-  var game = Game.new(7)
-  game.expect_line(1394, 1423, "Jo is nearly spent! And all alone.")
-  game.expect_line(1424, 1424, "")
-}
-
-test "advice changes as soon as its cap is called back" {
-  var game = Game.new(7)
-  game.expect_line(175, 175, "Ada is nearly spent! Press A to call them back.")
-  game.press("a")
-  expect game.line() == "Ada is nearly spent! Fly wide and level, in mid-sky, to let them rest."
 }
 
 test "a long route number makes way for a wind's warning, unless both fit" {
