@@ -106,3 +106,8 @@ pub fn Game.expect_warning(edit self, first_mile: Int, last_mile: Int, name: Str
 pub fn spot_of(flier: Cap) -> (Int, Int) {
   (25 - (flier.position.setback + 50) / 100, 16 - (flier.position.altitude + 50) / 100)
 }
+
+// Every length that a route's number can have.
+pub fn route_numbers() -> List<Int> {
+  List.filled_by(19, zeros => Int(10).pow(zeros)) + [Int.min_value()]
+}
