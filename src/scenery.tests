@@ -2,6 +2,7 @@ import colors { ColorSupport }
 import random
 import ./cells
 import ./degree { Degree }
+import ./game { Game }
 import ./route { Air, Route }
 import ./stage { rows }
 import ./statue { Statue }
@@ -104,4 +105,37 @@ test "at every mile, each cell of a squall shows its mark, on a background unlik
 
   // None is blank, so a squall reads without color too.
   expect marks == Set.of(['▓', '/', '·', '\\'])
+}
+
+test "each steeple's tip is drawn at its own level, and there are no others" {
+  var game = Game.new(each(1..=3))
+  while game.app.journey.is_flying() {
+    floor = game.app.journey.route.passage_at(game.app.journey.distance).floor
+    tip = game.screen.lines().find_where(line => line.char_list().get(45) == '†')
+    expect tip == if floor > 0 { 1 + levels - floor } else { none }
+
+    for _ in 0..route.stretch { game.app.tick() }
+    game.press("")
+  }
+}
+
+test "route 27's squalls show in 16 colors, early and late" {
+  var game = Game.new(27)
+  for mile in [480, 1120, 1400] {
+    while game.app.journey.distance < mile { game.fly_on() }
+    game.press("")
+
+    window = Stage { route: game.app.journey.route, distance: mile, width: 80 }
+    var squally = 0
+    for row, line in cells.on_terminal(game.frame, :ansi16)[1..=16] {
+      clear = cells.in_16_colors(window.daylight(15 - row))
+      for column, cell in line {
+        if window.route.air_at(mile - 25 + column, 15 - row) != :squall { continue }
+        expect cell.style.color != cell.style.background and cell.style.background != clear
+        squally += 1
+      }
+    }
+
+    expect squally > 0
+  }
 }

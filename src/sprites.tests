@@ -1,6 +1,8 @@
 import colors { ColorSupport }
-import ./cells
+import ./cells { Cell, text_of }
 import ./class { class_size }
+import ./degree { Degree }
+import ./game { Game, fly_clumsily, spot_of }
 import ./pilot
 import ./scenery
 import ./stage { rows }
@@ -19,7 +21,7 @@ fn picture(journey: Journey) -> List<Text> {
 }
 
 // The cell where this cap's crown would be if it were flying.
-fn cell_at(flier: Cap, journey: Journey) -> cells.Cell {
+fn cell_at(flier: Cap, journey: Journey) -> Cell {
   cells.of(frame_of(journey))[15 - flier.level()][25 + flier.column(0)]
 }
 
@@ -107,4 +109,135 @@ test "every part of a cap stands out in a squall, whether it's fresh, tired, fad
   })
 
   expect crowns.size == 4
+}
+
+test "the whole class is on the screen" {
+  game = Game.new(1)
+  expect Graduate.all.all(graduate => game.row_of("{graduate.initial}") is not none)
+}
+
+// Whether a cap that's nearer the front of the formation is passing over any of this one.
+fn is_covered(place: Size, flying: [Cap]) -> Bool {
+  (column, row) = spot_of(flying[place])
+  flying[..place]
+    .map(other => spot_of(other))
+    .any(other => { other.1 == row and (other.0 - column).abs() < 4 })
+}
+
+// Passes on each cap that's in plain view, with the four cells where it belongs: its tassel, back,
+// crown and front.
+fn watch_rough_flight(look: fn(Journey, Size, [Cell])) {
+  fly_clumsily(game => {
+    journey = game.app.journey
+    shown = cells.of(game.frame)
+    for place, flier in journey.flock.flying {
+      (column, row) = spot_of(flier)
+      if not is_covered(place, journey.flock.flying) {
+        look(journey, place, shown[row][column - 2..column + 2])
+      }
+    }
+  })
+}
+
+test "each cap is drawn where it really is, even when that's far from its place" {
+  var behind_or_ahead = 0, above_or_below = 0
+  watch_rough_flight((journey, place, sprite) => {
+    flier = journey.flock.flying[place]
+    expect sprite[2].char == flier.graduate.initial
+
+    station = journey.shape.station(place)
+    if (flier.position.setback - station.setback).abs() >= sky.cell { behind_or_ahead += 1 }
+    if (flier.position.altitude - station.altitude).abs() >= sky.cell { above_or_below += 1 }
+  })
+
+  expect behind_or_ahead > 100 and above_or_below > 100
+}
+
+test "no wind's mark hides any part of a cap" {
+  var crossings = 0
+  fly_clumsily(:doctor, game => {
+    journey = game.app.journey
+    shown = cells.of(game.frame)
+    for place, flier in journey.flock.flying {
+      (column, row) = spot_of(flier)
+      sprite = shown[row][column - 2..column + 2]
+      expect not sprite.any(cell => cell.char is '┊' | '«' | '↑' | '↓')
+      expect is_covered(place, journey.flock.flying) or sprite[2].char == flier.graduate.initial
+      if shown[1..17].any(line => line[column].char == '┊') { crossings += 1 }
+    }
+  })
+
+  expect crossings > 20
+}
+
+test "the marker ahead of the leader shows where it's being steered" {
+  fly_clumsily(game => {
+    expect cells.of(game.frame)[16 - game.app.journey.shape.aim / 100][28].char == '›'
+  })
+}
+
+test "a crown is black, then amber from half strength, and red from a quarter" {
+  black: Color = :rgb(16, 16, 24)
+  amber: Color = :rgb(255, 190, 40)
+  red: Color = :rgb(214, 30, 40)
+  var seen = List<Color>()
+  watch_rough_flight((journey, place, sprite) => {
+    strength = journey.flock.flying[place].strength
+    crown = sprite[2].style
+    expect crown.color
+      == if strength > 15_000 { black } else if strength > 7500 { amber } else { red }
+    expect crown.reverse and crown.background != crown.color
+    seen.push_unique(crown.color)
+  })
+
+  expect seen == [black, amber, red]
+}
+
+test "a cap wobbles in rough air or a squall, is struck in a steeple, and is otherwise level" {
+  var wobbles = Set<Text>(), troubles = Set<(route.Air, Bool)>()
+  watch_rough_flight((journey, place, sprite) => {
+    flier = journey.flock.flying[place]
+    (column, row) = spot_of(flier)
+    air = journey.route.air_at(journey.distance - 25 + column, 16 - row)
+    is_rough = flier.rough_ticks > 0
+    troubles.add((air, is_rough))
+
+    pose = "{sprite[0].char}{sprite[1].char}{sprite[3].char}"
+    if air == :steeple {
+      expect pose == "*╳╳"
+    } else if air == :squall or is_rough {
+      wobbles.add(pose)
+    } else {
+      expect pose == "╭▀▀" or pose == "~▀▀"
+    }
+  })
+
+  expect wobbles == Set.of(["≈▄▀", "≈▀▄"])
+  expect troubles.size == 6
+}
+
+test "a wobble rocks the cap at every tick, and stops with the rough air" {
+  var game = Game.new(1), poses = List<Text>()
+  game.press(" ")
+  for _ in 0..17 {
+    (column, row) = spot_of(game.app.journey.flock.flying[0])
+    poses.push(text_of(cells.of(game.frame)[row][column - 2..column]))
+    game.wait(1)
+  }
+
+  expect poses[..16].all(pose => pose.starts_with("≈")) and not poses[16].starts_with("≈")
+  for at in 1..16 { expect poses[at] != poses[at - 1] }
+}
+
+test "a red cap that's called back only wobbles at Bachelor's" {
+  degree = each(Degree.all)
+  var game = Game.new(1, degree)
+  while game.app.journey.flock.flying[0].strength > 7500 { game.app.tick() }
+  game.press(each(" ", "a", "\r"))
+  expect game.screen.contains("≈")
+
+  place = game.app.journey.flock.place_of(:ada) else panic("Ada has settled")
+  (column, row) = spot_of(game.app.journey.flock.flying[place])
+  expect place >= 9
+  expect (cells.of(game.frame)[row][column - 2].char == '≈') == (degree == :bachelor)
 }

@@ -1,16 +1,7 @@
-import extra/tui { Color }
 import ./app { Command }
-import ./cap { Cap }
-import ./cells { Cell, text_of }
-import ./game { Game, down, fly_clumsily, left, right, route_numbers, spot_of, up }
+import ./cells { text_of }
+import ./game { Game, down, left, right, route_numbers, up }
 import ./pilot
-import ./route
-import ./sky
-
-test "the whole class is on the screen" {
-  game = Game.new(1)
-  expect Graduate.all.all(graduate => game.row_of("{graduate.initial}") is not none)
-}
 
 test "the arrows steer the leader" {
   var game = Game.new(1)
@@ -117,165 +108,6 @@ test "rough air lasts 1.6 seconds by the clock" {
   }
 
   expect game.app.journey.flock.flying[0].rough_ticks == 0
-}
-
-// Whether a cap that's nearer the front of the formation is passing over any of this one.
-fn is_covered(place: Size, flying: [Cap]) -> Bool {
-  (column, row) = spot_of(flying[place])
-  flying[..place]
-    .map(other => spot_of(other))
-    .any(other => { other.1 == row and (other.0 - column).abs() < 4 })
-}
-
-// Passes on each cap that's in plain view, with the four cells where it belongs: its tassel, back,
-// crown and front.
-fn watch_rough_flight(look: fn(Journey, Size, [Cell])) {
-  fly_clumsily(game => {
-    journey = game.app.journey
-    shown = cells.of(game.frame)
-    for place, flier in journey.flock.flying {
-      (column, row) = spot_of(flier)
-      if not is_covered(place, journey.flock.flying) {
-        look(journey, place, shown[row][column - 2..column + 2])
-      }
-    }
-  })
-}
-
-test "each cap is drawn where it really is, even when that's far from its place" {
-  var behind_or_ahead = 0, above_or_below = 0
-  watch_rough_flight((journey, place, sprite) => {
-    flier = journey.flock.flying[place]
-    expect sprite[2].char == flier.graduate.initial
-
-    station = journey.shape.station(place)
-    if (flier.position.setback - station.setback).abs() >= sky.cell { behind_or_ahead += 1 }
-    if (flier.position.altitude - station.altitude).abs() >= sky.cell { above_or_below += 1 }
-  })
-
-  expect behind_or_ahead > 100 and above_or_below > 100
-}
-
-test "no wind's mark hides any part of a cap" {
-  var crossings = 0
-  fly_clumsily(:doctor, game => {
-    journey = game.app.journey
-    shown = cells.of(game.frame)
-    for place, flier in journey.flock.flying {
-      (column, row) = spot_of(flier)
-      sprite = shown[row][column - 2..column + 2]
-      expect not sprite.any(cell => cell.char is '┊' | '«' | '↑' | '↓')
-      expect is_covered(place, journey.flock.flying) or sprite[2].char == flier.graduate.initial
-      if shown[1..17].any(line => line[column].char == '┊') { crossings += 1 }
-    }
-  })
-
-  expect crossings > 20
-}
-
-test "the marker ahead of the leader shows where it's being steered" {
-  fly_clumsily(game => {
-    expect cells.of(game.frame)[16 - game.app.journey.shape.aim / 100][28].char == '›'
-  })
-}
-
-test "a crown is black, then amber from half strength, and red from a quarter" {
-  black: Color = :rgb(16, 16, 24)
-  amber: Color = :rgb(255, 190, 40)
-  red: Color = :rgb(214, 30, 40)
-  var seen = List<Color>()
-  watch_rough_flight((journey, place, sprite) => {
-    strength = journey.flock.flying[place].strength
-    crown = sprite[2].style
-    expect crown.color
-      == if strength > 15_000 { black } else if strength > 7500 { amber } else { red }
-    expect crown.reverse and crown.background != crown.color
-    seen.push_unique(crown.color)
-  })
-
-  expect seen == [black, amber, red]
-}
-
-test "a cap wobbles in rough air or a squall, is struck in a steeple, and is otherwise level" {
-  var wobbles = Set<Text>(), troubles = Set<(route.Air, Bool)>()
-  watch_rough_flight((journey, place, sprite) => {
-    flier = journey.flock.flying[place]
-    (column, row) = spot_of(flier)
-    air = journey.route.air_at(journey.distance - 25 + column, 16 - row)
-    is_rough = flier.rough_ticks > 0
-    troubles.add((air, is_rough))
-
-    pose = "{sprite[0].char}{sprite[1].char}{sprite[3].char}"
-    if air == :steeple {
-      expect pose == "*╳╳"
-    } else if air == :squall or is_rough {
-      wobbles.add(pose)
-    } else {
-      expect pose == "╭▀▀" or pose == "~▀▀"
-    }
-  })
-
-  expect wobbles == Set.of(["≈▄▀", "≈▀▄"])
-  expect troubles.size == 6
-}
-
-test "a wobble rocks the cap at every tick, and stops with the rough air" {
-  var game = Game.new(1), poses = List<Text>()
-  game.press(" ")
-  for _ in 0..17 {
-    (column, row) = spot_of(game.app.journey.flock.flying[0])
-    poses.push(text_of(cells.of(game.frame)[row][column - 2..column]))
-    game.wait(1)
-  }
-
-  expect poses[..16].all(pose => pose.starts_with("≈")) and not poses[16].starts_with("≈")
-  for at in 1..16 { expect poses[at] != poses[at - 1] }
-}
-
-test "a red cap that's called back only wobbles at Bachelor's" {
-  degree = each(Degree.all)
-  var game = Game.new(1, degree)
-  while game.app.journey.flock.flying[0].strength > 7500 { game.app.tick() }
-  game.press(each(" ", "a", "\r"))
-  expect game.screen.contains("≈")
-
-  place = game.app.journey.flock.place_of(:ada) else panic("Ada has settled")
-  (column, row) = spot_of(game.app.journey.flock.flying[place])
-  expect place >= 9
-  expect (cells.of(game.frame)[row][column - 2].char == '≈') == (degree == :bachelor)
-}
-
-test "each steeple's tip is drawn at its own level, and there are no others" {
-  var game = Game.new(each(1..=3))
-  while game.app.journey.is_flying() {
-    floor = game.app.journey.route.passage_at(game.app.journey.distance).floor
-    tip = game.screen.lines().find_where(line => line.char_list().get(45) == '†')
-    expect tip == if floor > 0 { 1 + sky.levels - floor } else { none }
-
-    for _ in 0..route.stretch { game.app.tick() }
-    game.press("")
-  }
-}
-
-test "route 27's squalls show in 16 colors, early and late" {
-  var game = Game.new(27)
-  for mile in [480, 1120, 1400] {
-    while game.app.journey.distance < mile { game.fly_on() }
-    game.press("")
-
-    window = Stage { route: game.app.journey.route, distance: mile, width: 80 }
-    var squally = 0
-    for row, line in cells.on_terminal(game.frame, :ansi16)[1..=16] {
-      clear = cells.in_16_colors(window.daylight(15 - row))
-      for column, cell in line {
-        if window.route.air_at(mile - 25 + column, 15 - row) != :squall { continue }
-        expect cell.style.color != cell.style.background and cell.style.background != clear
-        squally += 1
-      }
-    }
-
-    expect squally > 0
-  }
 }
 
 test "the roll call has the whole of any route's number" {
