@@ -1,6 +1,7 @@
+// The keys, the clock and the window's size. Each part of the screen has its own module's tests.
 import ./app { Command }
 import ./cells { text_of }
-import ./game { Game, down, left, right, route_numbers, up }
+import ./game { Game, down, left, right, up }
 import ./pilot
 
 test "the arrows steer the leader" {
@@ -110,29 +111,6 @@ test "rough air lasts 1.6 seconds by the clock" {
   expect game.app.journey.flock.flying[0].rough_ticks == 0
 }
 
-test "the roll call has the whole of any route's number" {
-  number = each(route_numbers())
-  var game = Game.new(number)
-  game.drift_to_end()
-  expect game.screen.contains("Roll call for route {number} (Bachelor's)")
-}
-
-test "the roll call reads the names in turn, and says where each cap landed" {
-  var game = Game.new(1)
-  game.drift_to_end()
-  game.wait(5)
-  expect game.screen.contains("Ada   Mathematics .... Settled on the General's Horse, mile 320.")
-  expect not game.screen.contains("Bo ") and not game.screen.contains("reached Cape Gown")
-
-  game.press(" \ra" + up)
-  game.wait(40)
-  expect game.screen.contains("0 of 11 reached Cape Gown.")
-  for each in game.app.journey.flock.settled {
-    lines = game.screen.lines().filter(line => line.contains(" {each.cap.graduate.first_name} "))
-    expect lines.size == 1 and lines[0].contains(each.statue.title)
-  }
-}
-
 // Whether everything but the best marks is as it would be if the program had just started.
 fn is_like_new(game: Game, route_number: Int, degree: Degree) -> Bool {
   fresh = App.new(route_number, degree)
@@ -154,74 +132,6 @@ test "after the roll call, R flies the same route again and N a new one, at the 
   expect is_like_new(game, 4001, degree)
 }
 
-// Tosses the caps, flies them well or leaves them alone, and returns the roll call's last line.
-fn last_line(edit game: Game, flies_well: Bool) -> Text {
-  game.press(" ")
-  while not game.app.journey.is_over() {
-    if flies_well { game.fly_on() } else { game.app.tick() }
-  }
-
-  game.press("")
-  expect not game.screen.contains("Mark")
-
-  game.wait(44)
-  expect not game.screen.contains("…")
-  rows = game.screen.lines()[..22].map(line => line.replace("│", ""))
-  last = rows.last_where(row => not row.is_blank()) else panic("the roll call is blank")
-  last.trim()
-}
-
-fn marked(mark: Int, best: Int) -> Text {
-  "Mark: {mark} out of 100. Best for this route and degree: {best}."
-}
-
-test "the roll call names the degree, and ends with the mark and the best for route and degree" {
-  var game = Game.before_toss(7, :master)
-  first = last_line(edit game, flies_well: true)
-  mark = game.app.journey.mark()
-  expect mark > 50 and first == marked(mark, mark)
-  expect game.screen.contains("Roll call for route 7 (Master's)")
-
-  game.press("r")
-  expect last_line(edit game, flies_well: false) == marked(0, mark)
-
-  game.press("r3")
-  expect last_line(edit game, flies_well: false) == marked(0, 0)
-  expect game.screen.contains("Roll call for route 7 (Doctorate)")
-
-  Random.below.answer_next(4000)
-  game.press("n2")
-  expect last_line(edit game, flies_well: false) == marked(0, 0)
-
-  Random.below.answer_next(6)
-  game.press("n")
-  expect last_line(edit game, flies_well: false) == marked(0, mark)
-}
-
-test "the roll call ends with the count, the verdict and the mark" {
-  var game = Game.new(7)
-  game.drift_to_end()
-  game.wait(44)
-  rows = game.screen.lines()[..22].map(row => "{row.replace("│", "").trim()}")
-  expect rows.filter(row => row != "").last_items(3) == [
-    "1 of 11 reached Cape Gown.",
-    "A pass is a pass.",
-    "Mark: 5 out of 100. Best for this route and degree: 5.",
-  ]
-}
-
-test "a better mark replaces the best, even if its roll call is skipped" {
-  var game = Game.before_toss(1)
-  expect last_line(edit game, flies_well: false) == marked(0, 0)
-
-  game.press("r ")
-  while not game.app.journey.is_over() { game.fly_on() }
-  mark = game.app.journey.mark()
-  game.press("")
-  game.press("r")
-  expect mark > 50 and last_line(edit game, flies_well: false) == marked(0, mark)
-}
-
 test "nothing moves until the toss, and the Space that starts it doesn't change the leader" {
   var game = Game.before_toss(1)
   game.wait(5)
@@ -237,56 +147,6 @@ test "P tosses the caps too" {
   var game = Game.before_toss(1)
   game.press("p")
   expect game.app == Game.new(1).app
-}
-
-test "1, 2 and 3 choose the degree, and the instructions show it and explain the winds" {
-  var game = Game.before_toss(7, each(Degree.all))
-  (key, degree, choice, outlook) = each(
-    ("1", Degree.bachelor, "[1 Bachelor's]", "Still air all the way."),
-    ("2", Degree.master, "[2 Master's]", "3 headwinds and 1 crosswind,"),
-    ("3", Degree.doctor, "[3 Doctorate]", "5 headwinds and 3 crosswinds,"),
-  )
-
-  game.press(key)
-  expect game.screen.contains(choice) and game.screen.count("[") == 1
-  expect game.screen.contains(outlook) and not game.screen.contains("…")
-  expect game.screen.contains("«   A headwind") and game.screen.contains("↑ ↓ A crosswind")
-  expect game.screen.contains("Press Space to toss") and game.screen.starts_with(" Commencement")
-
-  game.press(" ")
-  expect game.app == Game.new(7, degree).app
-}
-
-test "the instructions say who's spared the rough air, and fit between the top line and the keys" {
-  lines = Game.before_toss(7, each(Degree.all)).screen.lines()
-  expect lines[1].contains("╭") and lines[22].contains("╰")
-  expect lines[7].contains("At Master's and Doctorate, red caps are spared rough air, unless all")
-  expect lines[8].contains("that move are red. A cap that wears out settles on a statue.")
-  expect lines[15].contains("P, Q     pause, quit") and lines[21].contains("Press Space to toss")
-}
-
-test "the instructions say what makes a cap red before they speak of red caps, and lose nothing" {
-  screen = Game.before_toss(7, each(Degree.all)).screen
-  inside = screen.lines()[2..22].map(line => "{line.split_text("│").get(1) else ""}")
-  words = inside.join(" ").words().list().join(" ")
-  expected = """
-    The caps went up at commencement and decided to keep going.
-    Lead all eleven south to Cape Gown, past steeples and squalls.
-    The leader breaks the wind and tires fast.
-    The others ride their neighbors' wakes, and the back of a wide V can rest.
-    Trading places stirs up rough air, so pick your moment.
-    A crown turns amber at half strength and red at a quarter.
-    At Master's and Doctorate, red caps are spared rough air, unless all that move are red.
-    A cap that wears out settles on a statue.
-    ↑ ↓ steer the leader
-    ← → narrow the V to fit a gap, or widen it to rest
-    Space send the leader to the back
-    Enter call the most tired cap to the back
-    A to K call that cap to the back
-    P, Q pause, quit
-    """
-
-  expect words.cut_text(" Degree ").0 == expected.replace("\n", " ")
 }
 
 test "the degree can't be changed after the toss, paused or not" {
