@@ -1,7 +1,7 @@
 // What the player is doing, and what each command means. There are no ports here.
 import ./class { Graduate, class_size }
 import ./degree { Degree }
-import ./flock { is_rightful_leader, is_unmoved }
+import ./flock { is_rightful_leader, keeps_spots_and_strengths }
 import ./journey { Journey, Mark }
 import ./news
 import ./ticker { Ticker }
@@ -56,7 +56,7 @@ pub fn App.obey(edit self, command: Command) {
   // No command takes the flock any farther, moves a cap through the sky or changes its strength.
   claim @journey.distance == old @journey.distance and @journey.route == old @journey.route
   claim @journey.flock.settled == old @journey.flock.settled
-  claim is_unmoved(@journey.flock.flying, old @journey.flock.flying)
+  claim keeps_spots_and_strengths(@journey.flock.flying, old @journey.flock.flying)
 
   // Relieving the leader brings up the strongest cap in the next row.
   claim if command == :relieve_leader

@@ -16,12 +16,12 @@ const sea: Color = :rgb(96, 170, 214)
 // In 16 colors this is dark gray, which the sky never is. A bluer one would vanish at dusk.
 const gloom: Color = :rgb(94, 100, 112)
 
-// The leader's column on the screen. The whole flock fits to its left.
-const leader_column = 25
+// The screen's column for the point of the V. The whole flock fits to its left.
+const point_column = 25
 
 pub data Stage { route: read Route, distance: Int, width: Size }
 
-pub fn Stage.left(self) -> Int { @distance - leader_column }
+pub fn Stage.left(self) -> Int { @distance - point_column }
 
 pub fn Stage.right(self) -> Int { @left() + @width }
 

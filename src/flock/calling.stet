@@ -23,7 +23,7 @@ pub fn Flock.call_back(edit self, place: Size, degree: Degree = :bachelor) -> Si
   claim is_same_but_for_air(@flying, dropped_back(old self, place))
 
   // Nobody jumps to their new place. They still have to fly there.
-  claim is_unmoved(@flying, old @flying)
+  claim keeps_spots_and_strengths(@flying, old @flying)
   claim @settled == old @settled
 
   proof nobody_flies_twice(self)

@@ -12,14 +12,14 @@ fn Flock.stir_air(edit self, before: [Cap], degree: Degree) {
   var moved = List<Size>()
   for place in 0..@flying.size {
     invariant is_same_but_for_air(@flying, old @flying)
-    invariant every at in moved { at < place and has_moved(at, old @flying, before) }
+    invariant every at in moved { at < place and has_new_place(at, old @flying, before) }
     invariant every at in 0..place {
-      if has_moved(at, old @flying, before) { moved.has(at) }
+      if has_new_place(at, old @flying, before) { moved.has(at) }
     }
 
     invariant every at, cap in old @flying {
       is_stirred =
-        at < place and has_moved(at, old @flying, before) and not is_due_mercy(cap, degree)
+        at < place and has_new_place(at, old @flying, before) and not can_be_spared(cap, degree)
       @flying[at].rough_ticks == if is_stirred { 16 } else { cap.rough_ticks }
     }
 

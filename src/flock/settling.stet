@@ -5,7 +5,8 @@ part of flock
 pub fn Flock.settle_exhausted(edit self, distance: Size, degree: Degree = :bachelor) {
   require distance <= statue.last_column
   claim every cap in @flying { cap.strength > 0 }
-  claim is_rough_where_changed(@flying, old @flying, degree) and is_unmoved(@flying, old @flying)
+  claim is_rough_where_changed(@flying, old @flying, degree)
+    and keeps_spots_and_strengths(@flying, old @flying)
   claim leaves_someone_rough(@flying, old @flying)
   claim @has_only_lost_exhausted(old self, distance)
 

@@ -21,12 +21,12 @@ pub spec fn is_rightful_leader(cap: Cap, before: [Cap]) -> Bool {
   }
 }
 
-spec fn has_moved(place: Int, flying: [Cap], before: [Cap]) -> Bool {
+spec fn has_new_place(place: Int, flying: [Cap], before: [Cap]) -> Bool {
   0 <= place < min(flying.size, before.size) and flying[place].graduate != before[place].graduate
 }
 
 // Whether each of these caps was flying before, at the same spot and with the same strength.
-pub spec fn is_unmoved(flying: [Cap], before: [Cap]) -> Bool {
+pub spec fn keeps_spots_and_strengths(flying: [Cap], before: [Cap]) -> Bool {
   every cap in flying {
     any was in before {
       was.graduate == cap.graduate and was.position == cap.position and was.strength == cap.strength
@@ -50,7 +50,7 @@ proof fn nobody_flies_twice(flock: Flock) { claim has_no_twins(flock.flying) }
 // Rough air
 
 // The numbers here and below are the rule's, so that a change to the code's can't change both.
-spec fn is_due_mercy(cap: Cap, degree: Degree) -> Bool {
+spec fn can_be_spared(cap: Cap, degree: Degree) -> Bool {
   (degree == :master or degree == :doctor) and cap.strength <= 7500
 }
 
@@ -60,7 +60,7 @@ spec fn is_last_resort(place: Int, flying: [Cap], before: [Cap]) -> Bool {
   0 <= place < flying.size
     and before.has(Cap { ..flying[place], rough_ticks: 0 })
     and every other, cap in flying {
-      if other != place and has_moved(other, flying, before) {
+      if other != place and has_new_place(other, flying, before) {
         cap.rough_ticks == 0 and cap.strength <= flying[place].strength
       }
     }
@@ -70,9 +70,9 @@ spec fn is_last_resort(place: Int, flying: [Cap], before: [Cap]) -> Bool {
 // had left, unless it's spared. A cap that's spared, or that kept its place, is just as it was.
 spec fn is_rough_where_changed(flying: [Cap], before: [Cap], degree: Degree) -> Bool {
   flying.size <= before.size and every place, cap in flying {
-    if not has_moved(place, flying, before) {
+    if not has_new_place(place, flying, before) {
       cap == before[place]
-    } else if is_due_mercy(cap, degree) {
+    } else if can_be_spared(cap, degree) {
       before.has(cap) or cap.rough_ticks == 16 and is_last_resort(place, flying, before)
     } else {
       cap.rough_ticks == 16
@@ -82,9 +82,9 @@ spec fn is_rough_where_changed(flying: [Cap], before: [Cap], degree: Degree) -> 
 
 // Every change of places leaves one of the caps that moved in rough air, whoever is spared.
 spec fn leaves_someone_rough(flying: [Cap], before: [Cap]) -> Bool {
-  every place in 0..flying.size { not has_moved(place, flying, before) }
+  every place in 0..flying.size { not has_new_place(place, flying, before) }
     or any place in 0..flying.size {
-      has_moved(place, flying, before) and flying[place].rough_ticks > 0
+      has_new_place(place, flying, before) and flying[place].rough_ticks > 0
     }
 }
 
