@@ -28,7 +28,7 @@ pub type App {
 
 pub type Command = climb | dive | widen | narrow | relieve_leader | call_most_tired | call(Graduate)
 
-pub fn App.new(route_number: Int, degree: Degree = :bachelor) -> App {
+pub fn App.new(route_number: Int, degree: Degree) -> App {
   App { route_number, journey: Journey.new(route_number, degree), ticker: Ticker.new() }
 }
 

@@ -4,7 +4,7 @@ import ./degree { Degree }
 import ./game { Game, fly_clumsily, grass_row, line_row, route_numbers, spot_of }
 
 test "the top line shows how far the flock has come, and the V's width" {
-  fly_clumsily(game => {
+  fly_clumsily(:bachelor, game => {
     top = game.screen.lines()[0]
     expect top.count("━") == 24 * game.app.journey.distance / 1440
     expect top.contains(" {game.app.journey.shape.spread.name} V ")
@@ -74,7 +74,7 @@ test "the route, the degree and the mile are shown during the flight" {
 }
 
 test "the mile goes by the point of the V while a new leader is still moving up" {
-  var game = Game.new(1)
+  var game = Game.new(1, :bachelor)
   game.wait(10)
   game.press(" ")
   game.wait(1)
@@ -184,7 +184,7 @@ test "the grass has the whole of any route's number if there's room, and otherwi
 }
 
 test "a warning stands out from the chatter" {
-  var game = Game.new(1)
+  var game = Game.new(1, :bachelor)
   expect not cells.of(game.frame)[line_row][1].style.bold
 
   while game.app.journey.flock.flying[0].condition() != :fading { game.app.tick() }
@@ -194,7 +194,7 @@ test "a warning stands out from the chatter" {
 }
 
 test "the roster shows who's tiring, who's resting and who has settled" {
-  var game = Game.new(1)
+  var game = Game.new(1, :bachelor)
   game.wait(1)
   expect game.screen.contains("Ada--  Bo-    Cleo-  Dev+ ") and game.screen.contains("11 aloft")
 
@@ -210,7 +210,7 @@ fn bar_length(bar: [Cell]) -> Int {
 }
 
 test "the roster gives each cap's own strength and trend, and marks the leader" {
-  fly_clumsily(game => {
+  fly_clumsily(:bachelor, game => {
     shown = cells.of(game.frame)
     for index, graduate in Graduate.all {
       name = shown[21][1 + 7 * index..][..6]

@@ -20,27 +20,27 @@ fn Flock.in_rough_air(self) -> Text { initials(@flying.filter(cap => cap.rough_t
 
 test "the stronger cap in the next row takes over, even if one farther back is stronger still" {
   var flock = flock_with([9, 5, 6, 99, 99, 9, 9, 9, 9, 9, 9])
-  _ = flock.call_back(0)
+  _ = flock.call_back(0, :bachelor)
   expect flock.order() == "CBEDGFIHKJA"
   expect flock.in_rough_air() == "CEGIKA"
 }
 
 test "the upper wing wins a tie for the lead" {
   var flock = fresh_flock()
-  _ = flock.call_back(0)
+  _ = flock.call_back(0, :bachelor)
   expect flock.order() == "BDCFEHGJIAK"
 }
 
 test "calling a cap back only disturbs those behind it on its wing" {
   var flock = fresh_flock()
-  _ = flock.call_back(5)
+  _ = flock.call_back(5, :bachelor)
   expect flock.order() == "ABCDEHGJIFK"
   expect flock.in_rough_air() == "HJF"
 }
 
 test "calling a cap that's at the back already changes nothing" {
   var flock = fresh_flock()
-  _ = flock.call_back(each(9, 10))
+  _ = flock.call_back(each(9, 10), :bachelor)
   expect flock == fresh_flock()
 }
 
@@ -94,7 +94,7 @@ test "in a flock of any size, the wing moves up, and just those that change plac
 
   var model = flock.wings()
   model.call_back(called, is_lower_stronger)
-  _ = flock.call_back(Int(called))
+  _ = flock.call_back(Int(called), :bachelor)
   expect flock.wings() == model
   for place, cap in flock.flying {
     expect (cap.rough_ticks > 0) == (cap.graduate != Graduate.all[place])
@@ -117,14 +117,14 @@ test "the leader tires while the back rests" {
 
 test "a cap that's been called back has no shelter until it has really got there" {
   var flock = fresh_flock()
-  _ = flock.call_back(0)
+  _ = flock.call_back(0, :bachelor)
   flock.cruise(1)
   expect flock.place_of(:ada) == 9 and flock.flying[9].effort == wake.full_effort + rough_toll
 }
 
 test "the formation is smooth again soon after any change of places" {
   var steady = fresh_flock(), changed = fresh_flock()
-  _ = changed.call_back(each(0..9))
+  _ = changed.call_back(each(0..9), :bachelor)
   changed.cruise(rough_spell - 1)
   expect not changed.in_rough_air().is_empty()
 
@@ -141,7 +141,7 @@ test "in a flock of any size, caps stay where they are when called, and then fly
   size = each(1..=class_size)
   before = flock_of(size)
   var flock = copy before
-  _ = flock.call_back(each(0..size))
+  _ = flock.call_back(each(0..size), :bachelor)
   for cap in before.flying { expect flock.cap_of(cap.graduate).position == cap.position }
 
   flock.cruise(20)
@@ -150,7 +150,7 @@ test "in a flock of any size, caps stay where they are when called, and then fly
 
 test "a leader that drops back slips between the wings, and only then moves out" {
   var flock = fresh_flock()
-  _ = flock.call_back(0)
+  _ = flock.call_back(0, :bachelor)
   flock.cruise(10)
   expect flock.cap_of(:ada).position == Position { setback: 1250, altitude: 800 }
 
@@ -170,7 +170,7 @@ test "rough air costs 30 a tick, for 16 ticks" {
 
 test "a change of places leaves the flock weaker than if it had flown on" {
   var steady = fresh_flock(), changed = fresh_flock()
-  _ = changed.call_back(each(0..9))
+  _ = changed.call_back(each(0..9), :bachelor)
   steady.cruise(20)
   changed.cruise(20)
   expect changed.flying.sum(cap => cap.strength) < steady.flying.sum(cap => cap.strength)
@@ -178,9 +178,9 @@ test "a change of places leaves the flock weaker than if it had flown on" {
 
 test "a second change starts the rough air again, for those that it moves" {
   var flock = fresh_flock()
-  _ = flock.call_back(5)
+  _ = flock.call_back(5, :bachelor)
   flock.cruise(10)
-  _ = flock.call_back(7)
+  _ = flock.call_back(7, :bachelor)
   expect flock.order() == "ABCDEHGFIJK"
   expect flock.flying.map(cap => Int(cap.rough_ticks)) == [0, 0, 0, 0, 0, 6, 0, 16, 0, 16, 0]
 }
@@ -208,20 +208,20 @@ test "a squall blows a cap down as well as up" {
 
 test "an exhausted leader hands over to the strongest behind it, and makes for the next statue" {
   var flock = flock_with([0, 5, 6, 9, 9, 9, 9, 9, 9, 9, 9])
-  flock.settle_exhausted(81)
+  flock.settle_exhausted(81, :bachelor)
   expect flock.order() == "CBEDGFIHKJ"
   expect flock.settled.map(each => (each.cap.graduate, each.statue)) == [(:ada, :donor)]
 }
 
 test "a cap that wears out with the leader leaves the lead to the one beside it" {
   var flock = flock_with([0, 0, 5, 9, 9, 9, 9, 9, 9, 9, 9])
-  flock.settle_exhausted(0)
+  flock.settle_exhausted(0, :bachelor)
   expect flock.flying[0].graduate == :cleo
 }
 
 test "if the whole next row wears out with the leader, the stronger cap behind it takes over" {
   var flock = flock_with([0, 0, 0, 5, 6, 9, 9, 9, 9, 9, 9])
-  flock.settle_exhausted(0)
+  flock.settle_exhausted(0, :bachelor)
   expect flock.flying[0].graduate == :esme
 }
 
@@ -233,27 +233,27 @@ test "the lead skips any number of exhausted rows, and the upper wing still wins
   if not is_tie { strengths[upper] = 8 }
 
   var flock = flock_with(strengths)
-  flock.settle_exhausted(0)
+  flock.settle_exhausted(0, :bachelor)
   expect flock.flying[0].graduate == Graduate.all[if is_tie { upper } else { upper + 1 }]
 }
 
 test "the last row closes up behind a cap that leaves it" {
   var flock = flock_with([9, 9, 9, 9, 9, 9, 9, 9, 9, 0, 9])
-  flock.settle_exhausted(100)
+  flock.settle_exhausted(100, :bachelor)
   expect flock.order() == "ABCDEFGHIK" and flock.in_rough_air() == "K"
   expect flock.settled[0].statue == :founder  // It's 20 columns behind the leader.
 }
 
 test "a cap crosses over if the last row is on the other wing" {
   var flock = flock_with([9, 9, 9, 9, 9, 9, 9, 9, 9, 9, 0])
-  flock.settle_exhausted(0)
-  _ = flock.call_back(6)
+  flock.settle_exhausted(0, :bachelor)
+  _ = flock.call_back(6, :bachelor)
   expect flock.order() == "ABCDEFIHJG"
 }
 
 test "any caps can wear out together, even the whole class" (is_exhausted: [Bool; class_size]) {
   var flock = flock_with(is_exhausted.map(is_out => if is_out { 0 } else { 9 }))
-  flock.settle_exhausted(statue.last_column)
+  flock.settle_exhausted(statue.last_column, :bachelor)
   for graduate in Graduate.all {
     expect (flock.place_of(graduate) is none) == is_exhausted[Int(graduate)]
   }
@@ -261,7 +261,7 @@ test "any caps can wear out together, even the whole class" (is_exhausted: [Bool
 
 test "a cap that's alone has nobody to trade with" {
   var flock = flock_with([0, 0, 0, 0, 9, 0, 0, 0, 0, 0, 0])
-  flock.settle_exhausted(0)
+  flock.settle_exhausted(0, :bachelor)
   expect flock.order() == "E" and flock.is_at_back(0) and flock.most_tired() is none
 }
 
@@ -287,7 +287,7 @@ test "each cap feels the wind at its own mile" {
 
 test "a new leader that's still moving up meets the wind when it really gets there" {
   var flock = fresh_flock()
-  _ = flock.call_back(0)
+  _ = flock.call_back(0, :bachelor)
   flock.fly(Formation.new(800), Route { passages: [], winds: [:still, :headwind] }, 120)
   expect flock.flying[0].column(120) == 116 and flock.flying[0].effort <= 100 + rough_toll
 }

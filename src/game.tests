@@ -18,13 +18,13 @@ pub const line_row = 20
 
 pub data Game { app: App, session: ui.Session, frame: Frame = Frame.new((0, 0)), screen: Text = "" }
 
-pub fn Game.before_toss(route_number: Int, degree: Degree = :bachelor) -> Game {
+pub fn Game.before_toss(route_number: Int, degree: Degree) -> Game {
   var game = Game { app: App.new(route_number, degree), session: ui.Session.new((80, 24)) }
   game.press("")
   game
 }
 
-pub fn Game.new(route_number: Int, degree: Degree = :bachelor) -> Game {
+pub fn Game.new(route_number: Int, degree: Degree) -> Game {
   var game = Game.before_toss(route_number, degree)
   game.press(" ")
   game
@@ -63,7 +63,7 @@ pub fn Game.drift_to_end(edit self) {
 }
 
 // Flies badly enough to meet every kind of trouble, and looks at the screen after each tick.
-pub fn fly_clumsily(degree: Degree = :bachelor, look: fn(Game)) {
+pub fn fly_clumsily(degree: Degree, look: fn(Game)) {
   var game = Game.new(6, degree)
   keys = [" ", up + up, "e", left + left, "\r", down + down + down, right + right, up]
   while game.app.journey.is_flying() {

@@ -36,7 +36,7 @@ fn starting_strength(edit rng: random.Rng) -> Strength {
   full_strength - rng.below(full_strength / 4)
 }
 
-pub fn Journey.new(number: Int, degree: Degree = :bachelor) -> Journey {
+pub fn Journey.new(number: Int, degree: Degree) -> Journey {
   claim never panics
   claim terminates
   claim result.route.is_fair()

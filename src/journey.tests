@@ -37,7 +37,7 @@ fn Journey.fly_for(edit self, ticks: Int) {
 }
 
 test "any route can be flown to its end without touching a steeple or a squall" (number: Int) {
-  journey = pilot.play(number, (edit flown) => {
+  journey = pilot.play(number, :bachelor, (edit flown) => {
     pilot.fly_well(edit flown)
     expect flown.flock.flying.all(cap => cap.air(flown.route, flown.distance) == :calm)
   })
@@ -65,7 +65,7 @@ fn Journey.fly_through(edit self, passage: Passage) {
 }
 
 fn first_meeting(passage: Passage) -> Journey {
-  var journey = Journey.new(1)
+  var journey = Journey.new(1, :bachelor)
   journey.route.passages.clear()
   journey.fly_through(open_sky)
   journey.fly_through(passage)
@@ -93,7 +93,7 @@ test "a full V can be steered from any passage through any other, and so along e
 }
 
 test "a careful player touches nothing, and brings the whole class home" {
-  journey = pilot.play(each(1..=20), (edit flown) => {
+  journey = pilot.play(each(1..=20), :bachelor, (edit flown) => {
     pilot.fly_well(edit flown)
     expect flown.flock.flying.all(cap => cap.air(flown.route, flown.distance) == :calm)
   })
@@ -102,12 +102,12 @@ test "a careful player touches nothing, and brings the whole class home" {
 }
 
 test "a player who steers well but never trades places loses most of the class" {
-  journey = pilot.play(each(1..=5), (edit flown) => pilot.steer(edit flown))
+  journey = pilot.play(each(1..=5), :bachelor, (edit flown) => pilot.steer(edit flown))
   expect 0 < journey.arrivals() <= class_size / 2
 }
 
 test "a player who never stops trading places does worse than one who waits" {
-  journey = pilot.play(each(1..=5), (edit flown) => {
+  journey = pilot.play(each(1..=5), :bachelor, (edit flown) => {
     pilot.steer(edit flown)
     if flown.is_flying() and flown.distance % 5 == 0 { flown.call_back(0) }
   })
@@ -116,13 +116,13 @@ test "a player who never stops trading places does worse than one who waits" {
 }
 
 test "left alone, everyone ends up on a statue, and the journey stops at the last of them" {
-  journey = pilot.play(each(1..=5), (edit _) => {})
+  journey = pilot.play(each(1..=5), :bachelor, (edit _) => {})
   expect journey.arrivals() == 0
   expect journey.flock.settled.map(each => each.statue.column()).max() == journey.distance
 }
 
 test "when a squall takes the front three at once, the stronger cap behind them takes over" {
-  var journey = Journey.new(4078), before = journey.flock
+  var journey = Journey.new(4078, :bachelor), before = journey.flock
   while journey.distance < 340 {
     before = journey.flock
     journey.shape.climb()
@@ -135,7 +135,7 @@ test "when a squall takes the front three at once, the stronger cap behind them 
 }
 
 test "places can't be traded after the flock has arrived" {
-  var journey = pilot.play(1, (edit flown) => pilot.fly_well(edit flown))
+  var journey = pilot.play(1, :bachelor, (edit flown) => pilot.fly_well(edit flown))
   before = journey.flock
   journey.call_back(0)
   expect journey.flock == before
@@ -147,7 +147,7 @@ test "however it's played, the roll call has everyone, and no cap turned back fo
   number: Int,
   moves: List<Move>,
 ) {
-  var journey = Journey.new(number)
+  var journey = Journey.new(number, :bachelor)
   for move in moves {
     flying = journey.flock.flying.size
     match move {
@@ -231,7 +231,7 @@ test "at every degree, the same route and moves give the recorded flight, landin
 }
 
 test "only where a cap ends a tick can hurt it, so it can pass through the tip of a spire" {
-  var journey = Journey.new(2), before = journey.flock
+  var journey = Journey.new(2, :bachelor), before = journey.flock
   while journey.distance < 1026 {
     before = journey.flock
     journey.tick()
@@ -248,14 +248,14 @@ test "only where a cap ends a tick can hurt it, so it can pass through the tip o
 
 test "a route's number and degree decide its winds, and the degree decides nothing else" {
   degree = each(Degree.master, Degree.doctor)
-  (plain, windy) = (Journey.new(7), Journey.new(7, degree))
+  (plain, windy) = (Journey.new(7, :bachelor), Journey.new(7, degree))
   expect windy == Journey.new(7, degree) and windy.route.winds != Journey.new(8, degree).route.winds
   expect windy.route.passages == plain.route.passages and windy.flock == plain.flock
 }
 
 test "no wind moves a cap, even in a squall" {
   number = each(1..=20)
-  var plain = Journey.new(number), windy = Journey.new(number, :doctor)
+  var plain = Journey.new(number, :bachelor), windy = Journey.new(number, :doctor)
   while windy.flock.settled.is_empty() and plain.flock.settled.is_empty() {
     expect windy.posture() == plain.posture()
     plain.tick()

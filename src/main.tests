@@ -63,7 +63,7 @@ test "--route flies the route that it names" {
   screen = roll_call_after(["--route", "{number}"])
   expect screen.contains("Roll call for route {number} ")
 
-  for each in pilot.play(number, (edit _) => {}).flock.settled {
+  for each in pilot.play(number, :bachelor, (edit _) => {}).flock.settled {
     line = screen.lines().first_where(row => row.contains(" {each.cap.graduate.first_name} "))
     expect line is some(text) and text.contains("Settled on {each.statue.title},")
   }

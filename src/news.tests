@@ -4,8 +4,8 @@ import ./pilot
 import ./ticker { ticker_after }
 
 fn stories(each_tick: fn(edit Journey)) -> List<Text> {
-  var texts = List<Text>(), before = Journey.new(1)
-  _ = pilot.play(1, (edit journey) => {
+  var texts = List<Text>(), before = Journey.new(1, :bachelor)
+  _ = pilot.play(1, :bachelor, (edit journey) => {
     each_tick(edit journey)
     text = ticker_after(before, journey).line(journey)
     if text != "" { texts.push(text) }
@@ -56,7 +56,7 @@ fn due(before: Journey, after: Journey) -> List<Text> {
 }
 
 test "every tick in which any cap gets into trouble is reported, and no other is" {
-  var journey = Journey.new(each(1..=5))
+  var journey = Journey.new(each(1..=5), :bachelor)
   while journey.is_flying() {
     before = journey
     journey.tick()
@@ -71,7 +71,7 @@ test "every tick in which any cap gets into trouble is reported, and no other is
 }
 
 test "a cap that fades as it arrives isn't to be called back, and the arrival is announced" {
-  var journey = Journey.new(41), before = copy journey
+  var journey = Journey.new(41, :bachelor), before = copy journey
   while journey.is_flying() {
     pilot.steer(edit journey)
     before = journey

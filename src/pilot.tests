@@ -49,7 +49,7 @@ pub fn read_winds(edit journey: Journey) {
   rotate(edit journey, if wind == :headwind { 25 } else { 40 })
 }
 
-pub fn play(number: Int, degree: Degree = :bachelor, each_tick: fn(edit Journey)) -> Journey {
+pub fn play(number: Int, degree: Degree, each_tick: fn(edit Journey)) -> Journey {
   var journey = Journey.new(number, degree)
   while not journey.is_over() {
     each_tick(edit journey)

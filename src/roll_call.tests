@@ -13,7 +13,7 @@ fn screen_of(journey: Journey) -> List<Text> {
 test "each name is read once with its own landing, and the Registrar doesn't count as Cape Gown" {
   var has_met_registrar = false
   for number in 1..=10 {
-    journey = pilot.play(number, (edit flown) => pilot.steer(edit flown))
+    journey = pilot.play(number, :bachelor, (edit flown) => pilot.steer(edit flown))
     screen = screen_of(journey)
     for graduate in Graduate.all {
       answer = match journey.flock.settled.first_where(each => each.cap.graduate == graduate) {
@@ -47,7 +47,7 @@ test verdict {
 }
 
 test "the roll call reads the names in turn, and says where each cap landed" {
-  var game = Game.new(1)
+  var game = Game.new(1, :bachelor)
   game.drift_to_end()
   game.wait(5)
   expect game.screen.contains("Ada   Mathematics .... Settled on the General's Horse, mile 320.")
@@ -64,13 +64,13 @@ test "the roll call reads the names in turn, and says where each cap landed" {
 
 test "the roll call has the whole of any route's number" {
   number = each(route_numbers())
-  var game = Game.new(number)
+  var game = Game.new(number, :bachelor)
   game.drift_to_end()
   expect game.screen.contains("Roll call for route {number} (Bachelor's)")
 }
 
 test "the roll call ends with the count, the verdict and the mark" {
-  var game = Game.new(7)
+  var game = Game.new(7, :bachelor)
   game.drift_to_end()
   game.wait(44)
   rows = game.screen.lines()[..22].map(row => "{row.replace("│", "").trim()}")
@@ -126,7 +126,7 @@ test "the roll call names the degree, and ends with the mark and the best for ro
 }
 
 test "a better mark replaces the best, even if its roll call is skipped" {
-  var game = Game.before_toss(1)
+  var game = Game.before_toss(1, :bachelor)
   expect last_line(edit game, flies_well: false) == marked(0, 0)
 
   game.press("r ")

@@ -108,7 +108,7 @@ test "at every mile, each cell of a squall shows its mark, on a background unlik
 }
 
 test "each steeple's tip is drawn at its own level, and there are no others" {
-  var game = Game.new(each(1..=3))
+  var game = Game.new(each(1..=3), :bachelor)
   while game.app.journey.is_flying() {
     floor = game.app.journey.route.passage_at(game.app.journey.distance).floor
     tip = game.screen.lines().find_where(line => line.char_list().get(45) == '†')
@@ -120,7 +120,7 @@ test "each steeple's tip is drawn at its own level, and there are no others" {
 }
 
 test "route 27's squalls show in 16 colors, early and late" {
-  var game = Game.new(27)
+  var game = Game.new(27, :bachelor)
   for mile in [480, 1120, 1400] {
     while game.app.journey.distance < mile { game.fly_on() }
     game.press("")

@@ -32,7 +32,7 @@ test "a glide starts where the cap was, and ends on its goal" {
 }
 
 test "the last caps to wear out end up stacked on their statue, above its name" {
-  journey = pilot.play(each(1..=5), (edit _) => {})
+  journey = pilot.play(each(1..=5), :bachelor, (edit _) => {})
   lines = picture(journey)
   stack = journey.flock.settled.filter(each => each.statue.column() == journey.distance)
   expect lines[rows - 1].contains(stack[0].statue.title)
@@ -43,13 +43,13 @@ test "the last caps to wear out end up stacked on their statue, above its name" 
 }
 
 test "everyone who arrives comes down on the beach" {
-  journey = pilot.play(1, (edit flown) => pilot.fly_well(edit flown))
+  journey = pilot.play(1, :bachelor, (edit flown) => pilot.fly_well(edit flown))
   expect picture(journey)[rows - 2].count("╭") == class_size
 }
 
 test "a cap sets off for its statue or the beach from where it was" {
   var arrivals = 0, departures = 0
-  _ = pilot.play(each(1..=3), (edit journey) => {
+  _ = pilot.play(each(1..=3), :bachelor, (edit journey) => {
     pilot.steer(edit journey)
     if journey.landing_ticks > 0 { return }
 
@@ -88,7 +88,7 @@ test "every statue has its head just under the perch, and its name at its feet" 
 test "every part of a cap stands out in a squall, whether it's fresh, tired, fading or settling" {
   palette = each(ColorSupport.ansi16, ColorSupport.ansi256, ColorSupport.true_color)
   var crowns = List<Color>()
-  _ = pilot.play(4078, (edit journey) => {
+  _ = pilot.play(4078, :bachelor, (edit journey) => {
     journey.shape.climb()
     window = Stage { route: journey.route, distance: journey.distance, width: 30 }
     var frame = Frame.new((30, 10))
@@ -112,7 +112,7 @@ test "every part of a cap stands out in a squall, whether it's fresh, tired, fad
 }
 
 test "the whole class is on the screen" {
-  game = Game.new(1)
+  game = Game.new(1, :bachelor)
   expect Graduate.all.all(graduate => game.row_of("{graduate.initial}") is not none)
 }
 
@@ -127,7 +127,7 @@ fn is_covered(place: Size, flying: [Cap]) -> Bool {
 // Passes on each cap that's in plain view, with the four cells where it belongs: its tassel, back,
 // crown and front.
 fn watch_rough_flight(look: fn(Journey, Size, [Cell])) {
-  fly_clumsily(game => {
+  fly_clumsily(:bachelor, game => {
     journey = game.app.journey
     shown = cells.of(game.frame)
     for place, flier in journey.flock.flying {
@@ -171,7 +171,7 @@ test "no wind's mark hides any part of a cap" {
 }
 
 test "the marker ahead of the leader shows where it's being steered" {
-  fly_clumsily(game => {
+  fly_clumsily(:bachelor, game => {
     expect cells.of(game.frame)[16 - game.app.journey.shape.aim / 100][28].char == '›'
   })
 }
@@ -217,7 +217,7 @@ test "a cap wobbles in rough air or a squall, is struck in a steeple, and is oth
 }
 
 test "a wobble rocks the cap at every tick, and stops with the rough air" {
-  var game = Game.new(1), poses = List<Text>()
+  var game = Game.new(1, :bachelor), poses = List<Text>()
   game.press(" ")
   for _ in 0..17 {
     (column, row) = spot_of(game.app.journey.flock.flying[0])

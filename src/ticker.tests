@@ -21,13 +21,13 @@ pub fn warned_of(line: Str) -> Graduate? {
 }
 
 test "the toss has the line for the first thirty miles" {
-  var game = Game.new(7)
+  var game = Game.new(7, :bachelor)
   game.expect_line(0, 29, "The caps go up, and decide to keep going.")
   game.expect_line(30, 30, "")
 }
 
 test "a new leader is announced by name, for three seconds" {
-  var game = Game.new(1)
+  var game = Game.new(1, :bachelor)
   game.wait(10)
   game.press(" ")
   story = "{game.app.journey.flock.flying[0].graduate.first_name} takes the lead."
@@ -46,7 +46,7 @@ test "a warning replaces the one before it" {
 }
 
 fn Ticker.tick_quietly(edit self) {
-  journey = Journey.new(1)
+  journey = Journey.new(1, :bachelor)
   @tick(journey, journey)
 }
 
@@ -78,7 +78,7 @@ test "an owed warning takes the line from chatter at once" {
 }
 
 test "a steeple can't take the line from a red cap's warning until that has had 15 ticks" {
-  var game = Game.new(7)
+  var game = Game.new(7, :bachelor)
   game.expect_line(584, 613, "Cleo is nearly spent! Press C to call them back.")
   game.expect_warning(620, 634, "Dev")
   game.expect_line(635, 635, "BONG! Ines has found a steeple.")

@@ -5,7 +5,7 @@ import ./game { Game, down, left, right, up }
 import ./pilot
 
 test "the arrows steer the leader" {
-  var game = Game.new(1)
+  var game = Game.new(1, :bachelor)
   start = game.row_of("A") else panic("there's no leader")
   game.press(up + up)
   game.wait(4)
@@ -17,7 +17,7 @@ test "the arrows steer the leader" {
 }
 
 test "the arrows narrow and widen the formation" {
-  var game = Game.new(1)
+  var game = Game.new(1, :bachelor)
   game.press(left + left + left)
   game.wait(6)
   expect game.row_of("J") == game.row_of("B")
@@ -27,7 +27,7 @@ test "the arrows narrow and widen the formation" {
 }
 
 test "Space relieves the leader, a letter calls its cap, and Enter calls the most tired" {
-  var game = Game.new(1)
+  var game = Game.new(1, :bachelor)
   game.press(each("f", "F"))
   expect game.order() == "ABCDEHGJIFK"
 
@@ -41,7 +41,7 @@ test "Space relieves the leader, a letter calls its cap, and Enter calls the mos
 }
 
 test "every letter calls its own cap, wherever that has got to" {
-  var game = Game.new(1)
+  var game = Game.new(1, :bachelor)
   called = each(Graduate.all)
   game.press(if called == :bo or called == :cleo { "de" } else { "bc" })
   expect game.app.journey.flock.place_of(called) is some(0..=8)
@@ -51,7 +51,7 @@ test "every letter calls its own cap, wherever that has got to" {
 }
 
 test "Enter calls the weakest cap ahead of the last row, however many are flying" {
-  var game = Game.new(1), sizes = Set<Int>(), places = Set<Int>()
+  var game = Game.new(1, :bachelor), sizes = Set<Int>(), places = Set<Int>()
   while game.app.journey.flock.flying.size > 1 {
     flying = game.app.journey.flock.flying
     last_row = if flying.size % 2 == 0 { flying.size - 1 } else { flying.size - 2 }
@@ -81,7 +81,7 @@ fn key_for(command: Command) -> Text {
 }
 
 test "the keys can do all that the test pilot does, and do nothing once the flock has arrived" {
-  var game = Game.new(1)
+  var game = Game.new(1, :bachelor)
   while game.app.journey.is_flying() {
     var wanted = copy game.app.journey
     pilot.fly_well(edit wanted)
@@ -100,7 +100,7 @@ test "the keys can do all that the test pilot does, and do nothing once the floc
 }
 
 test "rough air lasts 1.6 seconds by the clock" {
-  var game = Game.new(1)
+  var game = Game.new(1, :bachelor)
   game.press(" ")
   for _ in 0..80 {
     expect game.app.journey.flock.flying[0].rough_ticks > 0
@@ -133,7 +133,7 @@ test "after the roll call, R flies the same route again and N a new one, at the 
 }
 
 test "nothing moves until the toss, and the Space that starts it doesn't change the leader" {
-  var game = Game.before_toss(1)
+  var game = Game.before_toss(1, :bachelor)
   game.wait(5)
   expect game.screen.contains("Press Space to toss") and not game.screen.contains("…")
   expect game.app.journey.distance == 0
@@ -144,9 +144,9 @@ test "nothing moves until the toss, and the Space that starts it doesn't change 
 }
 
 test "P tosses the caps too" {
-  var game = Game.before_toss(1)
+  var game = Game.before_toss(1, :bachelor)
   game.press("p")
-  expect game.app == Game.new(1).app
+  expect game.app == Game.new(1, :bachelor).app
 }
 
 test "the degree can't be changed after the toss, paused or not" {
@@ -159,7 +159,7 @@ test "the degree can't be changed after the toss, paused or not" {
 }
 
 test "P stops the clock and the flight's keys" {
-  var game = Game.new(1)
+  var game = Game.new(1, :bachelor)
   game.wait(3)
   game.press("p")
   before = game.app
@@ -173,7 +173,7 @@ test "P stops the clock and the flight's keys" {
 }
 
 test "a pause hides nothing but the keys, and says how to fly on, even straight after the toss" {
-  var game = Game.new(1)
+  var game = Game.new(1, :bachelor)
   game.wait(each(0, 75))
   (flying, order) = (cells.of(game.frame), game.order())
   game.press("p")
@@ -185,7 +185,7 @@ test "a pause hides nothing but the keys, and says how to fly on, even straight 
 }
 
 test "the bottom row lists the keys, in flight and at the roll call" {
-  var game = Game.new(7)
+  var game = Game.new(7, :bachelor)
   expect game.screen.lines()[23].trim()
     == "↑↓ steer  ←→ width  Space new leader  Enter/A-K call back  P pause  Q quit"
 
@@ -194,14 +194,14 @@ test "the bottom row lists the keys, in flight and at the roll call" {
 }
 
 test "a window that's too small only asks for a larger one" {
-  var game = Game.new(7)
+  var game = Game.new(7, :bachelor)
   game.session.resize((79, 24))
   game.press("")
   expect game.screen.trim() == "Please make the window at least 80 by 24, or press Q to quit."
 }
 
 test "a taller window gets margins, and the top line spans a wider one" {
-  var game = Game.new(7)
+  var game = Game.new(7, :bachelor)
   game.session.resize((100, 30))
   game.press("")
   rows = cells.of(game.frame).map(row => text_of(row))
@@ -211,7 +211,7 @@ test "a taller window gets margins, and the top line spans a wider one" {
 }
 
 test "the flock waits while the window is too small" {
-  var game = Game.new(1)
+  var game = Game.new(1, :bachelor)
   game.session.resize(each((79, 24), (80, 23), (1, 1)))
   game.press("")
   game.wait(10)
@@ -224,7 +224,7 @@ test "the flock waits while the window is too small" {
 }
 
 test "Q quits from every screen" {
-  var game = Game.before_toss(1)
+  var game = Game.before_toss(1, :bachelor)
   match each(0..5) {
     0 => {}
     1 => game.press(" ")
@@ -244,7 +244,7 @@ test "no mix of keys and waits breaks the screen or loses a cap" (
   number: Int,
   steps: List<(u8, u8)>,
 ) {
-  var game = Game.new(number)
+  var game = Game.new(number, :bachelor)
   for (choice, ticks) in steps.first_items(12) {
     events = game.session.active_events()
     game.session.send_event(events[choice % events.size])

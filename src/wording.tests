@@ -11,13 +11,13 @@ import ./route { Route }
 import ./ticker { empty_ticker, ticker_after, warned_of }
 
 test "the player isn't told to call back a cap that's at the back already" {
-  journey = Journey.new(1)
+  journey = Journey.new(1, :bachelor)
   expect advice(8, journey) == "Press I to call them back."
   expect advice(9, journey) == "Fly wide and level, in mid-sky, to let them rest."
 }
 
 test "a cap with only one other left isn't promised a rest" {
-  var journey = Journey.new(1), before = copy journey
+  var journey = Journey.new(1, :bachelor), before = copy journey
   while journey.distance < 508 {
     before = journey
     journey.shape.climb()
@@ -30,7 +30,7 @@ test "a cap with only one other left isn't promised a rest" {
 }
 
 test "the last cap in the air is told that it's all alone" {
-  var game = Game.new(7)
+  var game = Game.new(7, :bachelor)
   game.expect_line(1394, 1423, "Jo is nearly spent! And all alone.")
   game.expect_line(1424, 1424, "")
 }
@@ -138,7 +138,7 @@ test "still air at the point of the V doesn't make advice for now" {
 }
 
 test "advice changes as soon as its cap is called back" {
-  var game = Game.new(7)
+  var game = Game.new(7, :bachelor)
   game.expect_line(175, 175, "Ada is nearly spent! Press A to call them back.")
   game.press("a")
   expect game.line() == "Ada is nearly spent! Fly wide and level, in mid-sky, to let them rest."
@@ -229,7 +229,7 @@ fn can_rest(graduate: Graduate, journey: Journey) -> Bool {
 test "advice works if it's followed, and a fading cap gets some whenever any would" {
   style = each(0..4)
   for number in 1..=100 {
-    var journey = Journey.new(number)
+    var journey = Journey.new(number, :bachelor)
     while journey.is_flying() {
       match style {
         0 => pilot.steer(edit journey)

@@ -3,7 +3,7 @@ part of flock
 
 // Sends the cap in this place to the last row, and moves the rest of its wing up. A cap that's
 // there already stays put.
-pub fn Flock.call_back(edit self, place: Size, degree: Degree = :bachelor) -> Size {
+pub fn Flock.call_back(edit self, place: Size, degree: Degree) -> Size {
   require place < @flying.size
 
   // When the leader drops back, the strongest cap in the next row takes over.

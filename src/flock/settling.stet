@@ -2,7 +2,7 @@
 part of flock
 
 // Caps that wear out together leave one at a time, from the front.
-pub fn Flock.settle_exhausted(edit self, distance: Size, degree: Degree = :bachelor) {
+pub fn Flock.settle_exhausted(edit self, distance: Size, degree: Degree) {
   require distance <= statue.last_column
   claim every cap in @flying { cap.strength > 0 }
   claim is_rough_where_changed(@flying, old @flying, degree)
