@@ -198,26 +198,17 @@ fn fingerprint(number: Int, degree: Degree) -> (u32, Mark) {
   (digest, journey.mark())
 }
 
-// These were recorded before there were degrees or winds, and must never change.
-test "the same route and moves give the same flight and landings as they always have" {
-  (number, recorded) = each(
-    (1, 2295820471),
-    (2, 3683976687),
-    (3, 858378358),
-    (4, 2857144979),
-    (7, 4053645667),
-    (40, 1034861783),
-    (351, 3133422890),
-    (4078, 2214193234),
-    (-6, 1960251612),
-  )
-
-  expect fingerprint(number, :bachelor).0 == recorded
-}
-
 test "at every degree, the same route and moves give the recorded flight, landings and mark" {
   (number, degree, recorded, mark) = each(
+    (1, Degree.bachelor, 2295820471, 0),
     (2, Degree.bachelor, 3683976687, 76),
+    (3, Degree.bachelor, 858378358, 0),
+    (4, Degree.bachelor, 2857144979, 77),
+    (7, Degree.bachelor, 4053645667, 0),
+    (40, Degree.bachelor, 1034861783, 74),
+    (351, Degree.bachelor, 3133422890, 0),
+    (4078, Degree.bachelor, 2214193234, 76),
+    (-6, Degree.bachelor, 1960251612, 80),
     (7, Degree.master, 1397223332, 0),
     (4078, Degree.master, 1683298734, 32),
     (-6, Degree.master, 27448984, 58),
