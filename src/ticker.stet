@@ -77,6 +77,12 @@ pub fn Ticker.tick(edit self, before: Journey, after: Journey) {
   // A farewell doesn't wait for any warning.
   claim if after.flock.settled.size > before.flock.settled.size { @shows_farewell() }
 
+  // A warning is of a cap that's still flying, unless it was up already and nobody has settled.
+  claim every each in after.flock.settled {
+    @story != :nearly_spent(each.cap.graduate)
+      or @story == old @story and after.flock.settled.size <= before.flock.settled.size
+  }
+
   // Time passes first, so that a story that has had its time can't keep a new one off the line.
   @grow_older()
   @pay_off(after)
@@ -96,8 +102,8 @@ fn Ticker.grow_older(edit self) {
   if @age < reading_ticks { @age += 1 }
 }
 
-// A cap is owed nothing once its warning has had its time, or is no longer true. This goes by the
-// story on the line, so that mustn't have been cleared yet.
+// A cap is owed nothing once its warning has had its time, or it's no longer fading in flight. This
+// goes by the story on the line, so that mustn't have been cleared yet.
 fn Ticker.pay_off(edit self, journey: Journey) {
   told = if @age >= owed_ticks { @story } else { none }
   @owed.retain(each => told != :nearly_spent(each) and is_fading_in_flight(each, journey))
