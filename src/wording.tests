@@ -137,6 +137,7 @@ test "still air at the point of the V doesn't make advice for now" {
   expect flown.wind_at(359).is_crosswind() and flown.wind_at(360) == :still
 }
 
+// README.md shows this moment of route 7.
 test "advice changes as soon as its cap is called back" {
   var game = Game.new(7, :bachelor)
   game.expect_line(175, 175, "Ada is nearly spent! Press A to call them back.")
